@@ -1,0 +1,10 @@
+// Why a request was refused. The client gets "ERR", the case's name and its explanation.
+pub table Refusal | explanation: Str {
+  unknown         | "there's no such command"
+  args            | "the arguments don't fit that command"
+  bad             | "a name or a number is malformed or out of range"
+  recipe          | "start must be below limit, and cooling can't exceed capacity"
+  exists          | "a vessel already has that name"
+  missing         | "there's no such vessel"
+  full            | "there's no room for another vessel"
+}

@@ -1,0 +1,61 @@
+// Handles one connection. A command gets its reply only once it's on disk, and a query sees only
+// what's on disk.
+import error
+import net
+import server/listener
+import server/rules
+import ./protocol { Request }
+import ./refusal { Refusal }
+import ./report
+import ./state { database }
+
+const max_line_size = 1_024
+
+pub const options: listener.Options = listener.Options {
+  idle_timeout: 30m,  // People type these commands, and think between them.
+  request_read_timeout: 30s,
+  shutdown_timeout: 4s,
+}
+
+pub fn handle_connection(edit connection: listener.Connection) {
+  loop {
+    connection.mark_idle()  // A shutdown doesn't wait for a connection that is between requests.
+    line = connection.read_line(max_line_size)
+    if line.trim().is_empty() { continue }
+
+    reply = respond(protocol.parse(line)) catch e {
+      match e {
+        // The client may be speaking another protocol, so its later lines mustn't run as commands.
+        Refusal(:unknown) => return connection.send("{refusal_line(:unknown)}\n")
+        Refusal(reason) => refusal_line(reason)
+        error.Error(failure) => {
+          // The commands that were sent after this one may depend on it, so they don't run either.
+          Log.line("can't save a change: {failure}")
+          return connection.send("ERR down the command may or may not have been saved\n")
+        }
+      }
+    }
+
+    connection.send("{reply}\n")
+  }
+}
+
+fn refusal_line(reason: Refusal) -> Text { "ERR {reason.name} {reason.explanation}" }
+
+fn respond(request: Request) -> Text {
+  match request {
+    :new(name, recipe) => {
+      database.change(rules.no_caller(), (state, _) => state.add(name, recipe))
+      "OK"
+    }
+    :recipe(name) => "OK {report.recipe_line(database.state().recipe(name))}"
+  }
+}
+
+pub fn send_goodbye(socket: net.Conn, reason: listener.EndReason) {
+  match reason {
+    :full => _ = Net.write(socket, "ERR busy there are too many connections\n")
+    :too_long => _ = Net.write(socket, "ERR long a line may have {max_line_size} bytes\n")
+    :draining | :idle | :stopped(_) | :closed | :aborted => {}
+  }
+}
