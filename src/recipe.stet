@@ -1,5 +1,5 @@
 // The invented substance, and the vessel that it reacts in.
-import ./units { Mass, Temperature }
+import ./units { Mass, Speed, Temperature }
 
 pub type ReactionHeat = Int where 1 <= it <= 20_000
 pub type HeatCapacity = Int where 1 <= it <= 100_000_000
@@ -22,6 +22,9 @@ pub data Recipe {
 }
   // With more cooling than capacity, a step of one second would overshoot the jacket's temperature.
   where start < limit and cooling <= capacity
+
+// How much of an unmixed layer the stirrer takes in each second.
+pub fn Recipe.mixing_at(self, speed: Speed) -> Mass { (@mixing * speed).ceil_div(100) }
 
 // A vessel of about 100 liters. Its whole charge, reacting at once, would warm it by 200 degrees.
 pub const standard: Recipe = Recipe {

@@ -5,8 +5,12 @@ pub const max_mass = 10_000_000_000  // ten tonnes
 pub const min_temperature = -50_000
 pub const max_temperature = 400_000
 
-pub type Mass = Int where 0 <= it <= max_mass                              // mg
+pub type Mass = Int where 0 <= it <= max_mass  // mg
 pub type Temperature = Int where min_temperature <= it <= max_temperature  // m°C
+pub type Speed = Int where 0 <= it <= 100  // percent of the stirrer's full speed
+
+// In mJ. The range has room for the largest recipe's heat.
+pub type Energy = Int where -1_000_000_000_000_000 <= it <= 1_000_000_000_000_000
 
 // The protocol's grams and degrees have three places.
 type Thousandths = Decimal(3)

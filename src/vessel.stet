@@ -1,0 +1,79 @@
+// What really happens inside the vessel. Nothing here knows about the limit.
+import server/store
+import ./recipe { Recipe }
+import ./units { Energy, Mass, Speed, Temperature }
+
+const half_life_temperature = 25_000
+
+// Without stirring, one part in this many separates into a layer each second.
+const settling_parts = 120
+
+// The percentages of the reaction's speed and of the jacket's cooling that need no stirring.
+const unstirred_reaction = 10
+const unstirred_cooling = 20
+
+pub type Vessel {
+  pub readonly layer: Mass = 0,  // unmixed, and so unable to react
+  pub readonly mixed: Mass = 0,
+  pub readonly reacted: Mass = 0,
+  pub readonly heat: Energy,  // what the batch holds, counted from 0 °C
+}
+
+pub Vessel is store.Row
+
+pub fn Vessel.new(recipe: Recipe) -> Vessel { Vessel { heat: recipe.capacity * recipe.start } }
+
+pub fn Vessel.unreacted(self) -> Int { @layer + @mixed }
+
+// In m°C, rounded down, as a thermometer shows it.
+pub fn Vessel.temperature(self, recipe: Recipe) -> Int { @heat.floor_div(recipe.capacity) }
+
+// Feed lands on top of the batch.
+pub fn Vessel.pour(edit self, dose: Mass) { @layer += dose }
+
+// This and the next two methods each simulate one second.
+pub fn Vessel.stir(edit self, recipe: Recipe, speed: Speed) {
+  if speed == 0 {
+    settled = @mixed.ceil_div(settling_parts)
+    @mixed -= settled
+    @layer += settled
+  } else {
+    taken_in = min(@layer, recipe.mixing_at(speed))
+    @layer -= taken_in
+    @mixed += taken_in
+  }
+}
+
+pub fn Vessel.react(edit self, recipe: Recipe, speed: Speed) {
+  amount = amount_reacting(recipe, @mixed, @temperature(recipe), speed)
+  @mixed -= amount
+  @reacted += amount
+  @heat += amount * recipe.heat
+}
+
+// Returns the heat that the jacket removed, which is negative if it warmed the batch.
+pub fn Vessel.cool(edit self, recipe: Recipe, speed: Speed, jacket: Temperature) -> Energy {
+  // Rounding toward zero keeps the batch from passing the jacket's temperature.
+  difference = (@heat - recipe.capacity * jacket) / recipe.capacity
+  conductance = (recipe.cooling * effectiveness(unstirred_cooling, speed)).ceil_div(100)
+  removed = difference * conductance
+  @heat -= removed
+  removed
+}
+
+// A percentage that rises evenly with the stirrer's speed, from `unstirred` to 100.
+fn effectiveness(unstirred: Speed, speed: Speed) -> Speed {
+  unstirred + (100 - unstirred) * speed / 100
+}
+
+// The reaction is of first order. Floats only choose how many whole milligrams react, so they can't
+// spoil a total. Rounding up lets the last of them react.
+fn amount_reacting(recipe: Recipe, mixed: Mass, temperature: Int, speed: Speed) -> Mass {
+  claim result <= mixed
+
+  doublings = F64(temperature - half_life_temperature) / F64(recipe.doubling)
+  stirring = F64(effectiveness(unstirred_reaction, speed)) / 100.0
+  half_lives = doublings.exp2() * stirring / F64(recipe.half_life)
+  share = 1.0 - (-half_lives).exp2()
+  (F64(mixed) * share).ceil().to_int(0, mixed) else panic("a share is from 0 to 1")
+}

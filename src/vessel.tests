@@ -1,0 +1,56 @@
+// Returns the grams that are left of 1,000 after some seconds at a steady temperature.
+fn grams_left(temperature: Temperature, speed: Speed, seconds: Int) -> Int {
+  var mixed: Mass = 1_000_000
+  for _ in 0..seconds {
+    mixed -= amount_reacting(recipe.standard, mixed, temperature, speed)
+  }
+
+  (mixed + 500) / 1_000
+}
+
+// The standard half-life is 1,800 s, and 8 degrees halve it. Rounding up costs under a gram.
+expect grams_left(25_000, 100, 1_800) == 499
+expect grams_left(33_000, 100, 900) == 500
+expect grams_left(57_000, 100, 225) == 250
+expect grams_left(57_000, 0, 1_125) == 500
+
+test "any recipe reacts at any temperature" (
+  recipe: Recipe,
+  mixed: Mass,
+  temperature: Temperature,
+  speed: Speed,
+) {
+  expect amount_reacting(recipe, mixed, temperature, speed) <= mixed
+}
+
+test "without cooling, 2 kg of the standard ingredient warm the batch by 10 degrees" {
+  var vessel = Vessel(recipe.standard)
+  vessel.pour(2_000_000)
+  for _ in 0..3_600 {
+    vessel.stir(recipe.standard, 100)
+    vessel.react(recipe.standard, 100)
+  }
+
+  expect vessel.unreacted() == 0 and vessel.reacted == 2_000_000
+  expect vessel.temperature(recipe.standard) == 70_000
+}
+
+test "the jacket cools or warms by the difference, and less without stirring" {
+  (speed, jacket, removed) =
+    each((100, 50_000, 15_000_000), (0, 50_000, 3_000_000), (100, 70_000, -15_000_000))
+  var vessel = Vessel(recipe.standard)
+  expect vessel.cool(recipe.standard, speed, jacket) == removed
+  expect vessel.heat == 400_000 * 60_000 - removed
+}
+
+test "a layer doesn't react, mixes in by the stirrer's speed, and forms again when that stops" {
+  var vessel = Vessel(recipe.standard)
+  vessel.pour(100_000)
+  vessel.react(recipe.standard, 100)
+  expect vessel.reacted == 0
+
+  vessel.stir(recipe.standard, 60)
+  expect (vessel.layer, vessel.mixed) == (40_000, 60_000)
+  vessel.stir(recipe.standard, 0)
+  expect (vessel.layer, vessel.mixed) == (40_500, 59_500)
+}
