@@ -7,4 +7,5 @@ pub table Refusal | explanation: Str {
   exists          | "a vessel already has that name"
   missing         | "there's no such vessel"
   full            | "there's no room for another vessel"
+  complete        | "the whole charge has been fed"
 }

@@ -1,0 +1,89 @@
+// A vessel, its controller and their settings. Only this module can change a batch.
+import server/store
+import ./controller { Controller }
+import ./recipe { PositiveMass, Recipe }
+import ./refusal { Refusal }
+import ./units { Mass, Speed, Temperature }
+import ./vessel { Vessel }
+
+// Why the feed was closed.
+pub type Cause =
+  | command   // It was told to close, or has never been opened.
+  | complete  // The whole charge is in.
+
+// A feed that has closed stays closed until it's commanded to open. The rate is in mg each second.
+pub type Feed = open(rate: PositiveMass) | closed(cause: Cause, at: Size)
+
+pub type Batch {
+  pub readonly recipe: Recipe,
+  pub readonly time: Size = 0,  // simulated seconds
+  pub readonly feed: Feed = :closed(:command, 0),
+  pub readonly stirrer: Speed = 0,
+  pub readonly jacket: Temperature?,  // none in a total cooling failure
+  pub readonly vessel: Vessel,
+  pub readonly controller: Controller,
+}
+
+pub Batch is store.Row
+
+pub fn Batch.new(recipe: Recipe) -> Batch {
+  Batch { recipe, jacket: recipe.start, vessel: Vessel(recipe), controller: Controller() }
+}
+
+// ## Readings
+
+pub fn Batch.temperature(self) -> Int { @vessel.temperature(@recipe) }
+
+pub fn Batch.estimate(self) -> Int { @controller.unreacted(@recipe, @temperature()) }
+
+pub fn Batch.forecast(self) -> Int { @controller.forecast(@recipe) }
+
+// The ingredient that's still to be fed.
+pub fn Batch.stock(self) -> Int { @recipe.charge - @controller.fed }
+
+// The mg that will be fed in the next second.
+pub fn Batch.next_dose(self) -> Mass {
+  :open(rate) = @feed else return 0
+  min(rate, @stock())
+}
+
+// ## Commands
+
+pub fn Batch.open_feed(edit self, rate: PositiveMass) {
+  if @stock() == 0 { fail Refusal.complete }
+  @feed = :open(rate)
+}
+
+pub fn Batch.close_feed(edit self) { @shut_valve(:command) }
+
+pub fn Batch.set_stirrer(edit self, speed: Speed) { @stirrer = speed }
+
+pub fn Batch.set_jacket(edit self, temperature: Temperature) { @jacket = temperature }
+
+pub fn Batch.lose_cooling(edit self) { @jacket = none }
+
+// A feed that's already closed keeps its first cause.
+fn Batch.shut_valve(edit self, cause: Cause) {
+  if @feed is :open(_) { @feed = :closed(cause, @time) }
+}
+
+// ## Time
+
+pub fn Batch.run(edit self, seconds: Size) {
+  for _ in 0..seconds { @tick() }
+}
+
+fn Batch.tick(edit self) {
+  dose = @next_dose()
+  @vessel.pour(dose)
+  @controller.record_feed(dose)
+
+  @vessel.stir(@recipe, @stirrer)
+  @vessel.react(@recipe, @stirrer)
+  if @jacket is some(jacket) {
+    @controller.record_cooling(@vessel.cool(@recipe, @stirrer, jacket))
+  }
+
+  @time += 1
+  if @stock() == 0 { @shut_valve(:complete) }
+}
