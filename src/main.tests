@@ -20,6 +20,50 @@ fn field(reply: Str, key: Str) -> Text {
   word.trim_prefix("{key}=")
 }
 
+// Sends requests that have to succeed, and returns the last reply.
+fn send_all(connection: Str, requests: [Str]) -> Text {
+  var reply = ""
+  for request in requests {
+    reply = send(connection, request)
+    expect reply.starts_with("OK")
+  }
+
+  reply
+}
+
+test "a client feeds a vessel, and compares the estimate with what's inside" {
+  with_server(() => {
+    expect send("client", "NEW a")
+      == "OK time=0 temp=60.000 forecast=60.000 limit=100.000 unreacted=0.000 fed=0.000 "
+        + "stock=40000.000 removed=0.000 stirrer=0 jacket=60.000 feed=closed cause=command since=0"
+
+    // Of the first second's 10 g, 80 mg react. Their 160 J don't yet move the thermometer.
+    expect send_all("client", ["STIR a 100", "FEED a 10", "RUN a FOR 1"])
+      == "OK time=1 temp=60.000 forecast=60.050 limit=100.000 unreacted=10.000 fed=10.000 "
+        + "stock=39990.000 removed=0.000 stirrer=100 jacket=60.000 feed=open rate=10.000"
+    expect send("client", "INSIDE a") == "OK layer=0.000 mixed=9.920 reacted=0.080"
+  })
+}
+
+test "RUN TO is safe to repeat, and never goes back" {
+  with_server(() => {
+    first = send_all("client", ["NEW a", "STIR a 100", "FEED a 10", "RUN a TO 60"])
+    expect field(first, "fed") == "600.000"
+    expect send("client", "RUN a TO 60") == first
+    expect send("client", "RUN a TO 59").starts_with("ERR past")
+    expect send("client", "RUN a TO 86461").starts_with("ERR bad")
+    expect field(send("client", "RUN a TO 86460"), "time") == "86460"
+  })
+}
+
+test "when clients run one vessel at once, each second's feed is counted once" {
+  with_server(() => {
+    _ = send_all("owner", ["NEW a", "STIR a 100", "FEED a 1.001"])
+    replies = simulate(only: [], () => tasks.map_index(3, i => send("client-{i}", "RUN a FOR 10")))
+    expect replies.map(reply => field(reply, "fed")).sorted() == ["10.010", "20.020", "30.030"]
+  })
+}
+
 test "a recipe survives a power failure" {
   with_server(() => {
     expect send("before", "NEW a heat=900").starts_with("OK")

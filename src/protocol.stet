@@ -1,13 +1,25 @@
 // Parses a line into a request. Every number's range is checked here.
+import ./commands { Command, RunLength }
 import ./recipe { Conductance, Degrees, HalfLife, HeatCapacity, PositiveMass, ReactionHeat, Recipe }
 import ./refusal { Refusal }
 import ./state { Name }
-import ./units { Temperature, read_thousandths }
+import ./units { Speed, Temperature, read_thousandths }
 
-pub type Request = new(Name, Recipe) | recipe(Name)
+pub type Request =
+  | new(Name, Recipe)
+  | command(Name, Command)
+  | status(Name)
+  | inside(Name)
+  | recipe(Name)
 
 table Verb | word: Str {
   new      | "NEW"
+  feed     | "FEED"
+  stir     | "STIR"
+  jacket   | "JACKET"
+  run      | "RUN"
+  status   | "STATUS"
+  inside   | "INSIDE"
   recipe   | "RECIPE"
 }
 
@@ -19,6 +31,12 @@ pub fn parse(line: [u8]) -> Request fails Refusal {
 
   match (verb, words[1..]) {
     (:new, [name, ..]) => :new(parse_name(name), parse_recipe(words[2..]))
+    (:feed, [name, rate]) => :command(parse_name(name), parse_feed(rate))
+    (:stir, [name, speed]) => :command(parse_name(name), :stir(in_range(Speed.of(whole(speed)))))
+    (:jacket, [name, setting]) => :command(parse_name(name), parse_jacket(setting))
+    (:run, [name, how, seconds]) => :command(parse_name(name), parse_run(how, seconds))
+    (:status, [name]) => :status(parse_name(name))
+    (:inside, [name]) => :inside(parse_name(name))
     (:recipe, [name]) => :recipe(parse_name(name))
     else => fail Refusal.args
   }
@@ -31,6 +49,24 @@ fn whole(word: Str) -> Int { word.to_int() else fail Refusal.bad }
 fn fine(word: Str) -> Int { read_thousandths(word) else fail Refusal.bad }
 
 fn in_range<T>(take value: T?) -> T { value else fail Refusal.bad }
+
+fn parse_feed(word: Str) -> Command {
+  rate = fine(word)
+  if rate == 0 { :close_feed } else { :open_feed(in_range(PositiveMass.of(rate))) }
+}
+
+fn parse_jacket(word: Str) -> Command {
+  if word.equals_no_case_ascii("OFF") { return :lose_cooling }
+  :jacket(in_range(Temperature.of(fine(word))))
+}
+
+fn parse_run(how: Str, seconds: Str) -> Command {
+  match how.upper_ascii() {
+    "FOR" => :run_for(in_range(RunLength.of(whole(seconds))))
+    "TO" => :run_to(in_range(Size.of(whole(seconds))))
+    else => fail Refusal.args
+  }
+}
 
 // Each word is `key=value`, and replaces that part of the standard recipe.
 fn parse_recipe(words: [Str]) -> Recipe {

@@ -8,4 +8,5 @@ pub table Refusal | explanation: Str {
   missing         | "there's no such vessel"
   full            | "there's no room for another vessel"
   complete        | "the whole charge has been fed"
+  past            | "the vessel's clock is already past that time"
 }

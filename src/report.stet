@@ -1,6 +1,40 @@
 // Words the replies, as `key=value` pairs.
+import ./batch { Batch }
 import ./recipe { Recipe }
 import ./units { thousandths }
+
+// What the controller knows.
+pub fn status_line(batch: Batch) -> Text {
+  [
+    "time={batch.time}",
+    "temp={thousandths(batch.temperature())}",
+    "forecast={thousandths(batch.forecast())}",
+    "limit={thousandths(batch.recipe.limit)}",
+    "unreacted={thousandths(batch.estimate())}",
+    "fed={thousandths(batch.controller.fed)}",
+    "stock={thousandths(batch.stock())}",
+    "removed={thousandths(batch.controller.removed)}",
+    "stirrer={batch.stirrer}",
+    "jacket={batch.jacket.map(jacket => thousandths(jacket)) else "off"}",
+    feed_words(batch),
+  ].join(" ")
+}
+
+fn feed_words(batch: Batch) -> Text {
+  match batch.feed {
+    :open(_) => "feed=open rate={thousandths(batch.next_dose())}"
+    :closed(cause, at) => "feed=closed cause={cause.name} since={at}"
+  }
+}
+
+// Where the ingredient really is, which the controller can't see.
+pub fn inside_line(batch: Batch) -> Text {
+  [
+    "layer={thousandths(batch.vessel.layer)}",
+    "mixed={thousandths(batch.vessel.mixed)}",
+    "reacted={thousandths(batch.vessel.reacted)}",
+  ].join(" ")
+}
 
 // These are the words that NEW takes.
 pub fn recipe_line(recipe: Recipe) -> Text {

@@ -45,10 +45,16 @@ fn refusal_line(reason: Refusal) -> Text { "ERR {reason.name} {reason.explanatio
 fn respond(request: Request) -> Text {
   match request {
     :new(name, recipe) => {
-      database.change(rules.no_caller(), (state, _) => state.add(name, recipe))
-      "OK"
+      batch = database.change(rules.no_caller(), (state, _) => state.add(name, recipe))
+      "OK {report.status_line(batch)}"
     }
-    :recipe(name) => "OK {report.recipe_line(database.state().recipe(name))}"
+    :command(name, command) => {
+      batch = database.change(rules.no_caller(), (state, _) => state.apply(name, command))
+      "OK {report.status_line(batch)}"
+    }
+    :status(name) => "OK {report.status_line(database.state().batch(name))}"
+    :inside(name) => "OK {report.inside_line(database.state().batch(name))}"
+    :recipe(name) => "OK {report.recipe_line(database.state().batch(name).recipe)}"
   }
 }
 
