@@ -1,6 +1,6 @@
 // A vessel, its controller and their settings. Only this module can change a batch.
 import server/store
-import ./controller { Controller }
+import ./controller { Controller, Pace }
 import ./recipe { PositiveMass, Recipe }
 import ./refusal { Refusal }
 import ./units { Mass, Speed, Temperature }
@@ -10,6 +10,7 @@ import ./vessel { Vessel }
 pub type Cause =
   | command   // It was told to close, or has never been opened.
   | complete  // The whole charge is in.
+  | limit     // With any more, a cooling failure would have passed the limit.
 
 // A feed that has closed stays closed until it's commanded to open. The rate is in mg each second.
 pub type Feed = open(rate: PositiveMass) | closed(cause: Cause, at: Size)
@@ -41,16 +42,24 @@ pub fn Batch.forecast(self) -> Int { @controller.forecast(@recipe) }
 // The ingredient that's still to be fed.
 pub fn Batch.stock(self) -> Int { @recipe.charge - @controller.fed }
 
+pub fn Batch.pace(self) -> Pace {
+  :open(rate) = @feed else return :stopped
+  @controller.pace(@recipe, rate)
+}
+
 // The mg that will be fed in the next second.
 pub fn Batch.next_dose(self) -> Mass {
-  :open(rate) = @feed else return 0
-  min(rate, @stock())
+  match @pace() {
+    :full(dose) | :slowed(dose) => dose
+    :stopped => 0
+  }
 }
 
 // ## Commands
 
 pub fn Batch.open_feed(edit self, rate: PositiveMass) {
   if @stock() == 0 { fail Refusal.complete }
+  if @controller.pace(@recipe, rate) is :stopped { fail Refusal.limit }
   @feed = :open(rate)
 }
 
@@ -86,4 +95,5 @@ fn Batch.tick(edit self) {
 
   @time += 1
   if @stock() == 0 { @shut_valve(:complete) }
+  if @pace() is :stopped { @shut_valve(:limit) }
 }

@@ -47,3 +47,33 @@ test "a pause in the feed adds nothing and loses nothing" {
   expect batch.controller.fed == 40_307
   expect batch.vessel.unreacted() + batch.vessel.reacted == 40_307
 }
+
+test "a cold batch's feed is slowed, then stopped, and may reopen once there's room" {
+  var batch = feeding(cold, 50_000)
+  batch.run(380)
+  expect batch.pace() is :slowed(_)
+
+  while batch.feed is :open(_) { batch.run(1) }
+  expect batch.feed == :closed(:limit, batch.time)
+  expect 99_975 < batch.forecast() <= 100_000
+  expect batch.open_feed(50_000) fails :limit
+
+  fed = batch.controller.fed
+  batch.run(600)
+  expect batch.controller.fed == fed
+  batch.open_feed(50_000)
+}
+
+test "a feed that's too fast is held to what the reaction and the jacket can take" {
+  var batch = feeding(recipe.standard, 100_000)
+  batch.run(600)
+  expect batch.pace() is :slowed(dose) and dose < 30_000
+  batch.run(3_000)
+  expect batch.feed is :closed(:complete, _)
+}
+
+test "a rate that's refused leaves the old one in force" {
+  var batch = feeding(recipe.standard, 10_000)
+  expect batch.open_feed(9_000_000) fails :limit
+  expect batch.feed == :open(10_000)
+}

@@ -1,8 +1,14 @@
 // What the controller works out from its instruments: the feed meter, the jacket's heat meter and
 // the thermometer. It can't see inside the vessel, and knows nothing of how fast the reaction goes.
 import server/store
-import ./recipe { Recipe }
+import ./recipe { PositiveMass, Recipe }
 import ./units { Energy, Mass }
+
+// The feed never slows to less than one part in this many. If even that builds up, it's stopped.
+const slowest_parts = 10
+
+// What the feed may do in the next second, and how many mg it adds.
+pub type Pace = full(Mass) | slowed(Mass) | stopped
 
 pub type Controller { pub readonly fed: Mass = 0, pub readonly removed: Energy = 0 }
 
@@ -29,4 +35,15 @@ pub fn Controller.unreacted(self, recipe: Recipe, temperature: Int) -> Int {
 // out so that its rounding can't nudge a batch over the limit.
 pub fn Controller.forecast(self, recipe: Recipe) -> Int {
   recipe.start + @unremoved_heat(recipe).ceil_div(recipe.capacity)
+}
+
+// Within the margin, the feed slows in proportion to the room that's left below the limit.
+pub fn Controller.pace(self, recipe: Recipe, rate: PositiveMass) -> Pace {
+  room = recipe.limit - @forecast(recipe)
+  share = room.clamp(recipe.margin / slowest_parts, recipe.margin)
+  dose = min((rate * share).ceil_div(recipe.margin), recipe.charge - @fed)
+
+  after_dose = Controller { ..self, fed: @fed + dose }
+  if after_dose.forecast(recipe) > recipe.limit { return :stopped }
+  if room < recipe.margin { :slowed(dose) } else { :full(dose) }
 }

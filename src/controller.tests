@@ -9,3 +9,18 @@ test "a vessel that has had no feed has nothing unreacted, however the thermomet
   controller = Controller { removed: 1 }
   expect controller.unreacted(recipe.standard, 59_999) == 0
 }
+
+// Each kg of the standard ingredient adds 5 degrees to a forecast that starts at 60.
+fn pace_after(fed: Mass, rate: PositiveMass) -> Pace {
+  Controller { fed }.pace(recipe.standard, rate)
+}
+
+expect pace_after(6_000_000, 10_000) == :full(10_000)
+expect pace_after(7_000_000, 10_000) == :slowed(5_000)
+expect pace_after(7_900_000, 10_000) == :slowed(1_000)
+
+// The forecast may reach the limit, but not one milligram more.
+expect pace_after(7_999_000, 10_000) == :slowed(1_000)
+expect pace_after(7_999_001, 10_000) == :stopped
+expect pace_after(0, 8_000_000) == :full(8_000_000)
+expect pace_after(0, 8_000_001) == :stopped

@@ -95,3 +95,15 @@ test "a line that's too long is refused" {
     expect send("client", "NEW a{" ".repeat(1_020)}") == "ERR long a line may have 1024 bytes"
   })
 }
+
+test "a client sees a cold batch's feed slow and stop, and is refused more" {
+  with_server(() => {
+    slowed = send_all("client", ["NEW a start=0", "STIR a 100", "FEED a 50", "RUN a FOR 380"])
+    expect field(slowed, "feed") == "slowed"
+
+    stopped = send("client", "RUN a FOR 600")
+    expect (field(stopped, "feed"), field(stopped, "cause")) == ("closed", "limit")
+    expect send("client", "FEED a 10000").starts_with("ERR limit")
+    expect send("client", "STATUS a") == stopped
+  })
+}

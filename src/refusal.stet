@@ -9,4 +9,5 @@ pub table Refusal | explanation: Str {
   full            | "there's no room for another vessel"
   complete        | "the whole charge has been fed"
   past            | "the vessel's clock is already past that time"
+  limit           | "with that feed, a cooling failure would pass the limit"
 }

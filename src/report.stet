@@ -22,7 +22,10 @@ pub fn status_line(batch: Batch) -> Text {
 
 fn feed_words(batch: Batch) -> Text {
   match batch.feed {
-    :open(_) => "feed=open rate={thousandths(batch.next_dose())}"
+    :open(_) => {
+      valve = if batch.pace() is :slowed(_) { "slowed" } else { "open" }
+      "feed={valve} rate={thousandths(batch.next_dose())}"
+    }
     :closed(cause, at) => "feed=closed cause={cause.name} since={at}"
   }
 }
