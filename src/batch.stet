@@ -6,11 +6,15 @@ import ./refusal { Refusal }
 import ./units { Mass, Speed, Temperature }
 import ./vessel { Vessel }
 
+// The fastest that the stirrer may be turned up to over a layer.
+const gentle_speed = 30
+
 // Why the feed was closed.
 pub type Cause =
   | command   // It was told to close, or has never been opened.
   | complete  // The whole charge is in.
   | limit     // With any more, a cooling failure would have passed the limit.
+  | stirrer   // The stirrer stopped.
 
 // A feed that has closed stays closed until it's commanded to open. The rate is in mg each second.
 pub type Feed = open(rate: PositiveMass) | closed(cause: Cause, at: Size)
@@ -59,13 +63,18 @@ pub fn Batch.next_dose(self) -> Mass {
 
 pub fn Batch.open_feed(edit self, rate: PositiveMass) {
   if @stock() == 0 { fail Refusal.complete }
+  if @stirrer == 0 { fail Refusal.stirrer }
   if @controller.pace(@recipe, rate) is :stopped { fail Refusal.limit }
   @feed = :open(rate)
 }
 
 pub fn Batch.close_feed(edit self) { @shut_valve(:command) }
 
-pub fn Batch.set_stirrer(edit self, speed: Speed) { @stirrer = speed }
+pub fn Batch.set_stirrer(edit self, speed: Speed) {
+  if @controller.possible_layer > 0 and speed > max(@stirrer, gentle_speed) { fail Refusal.layer }
+  if speed == 0 { @shut_valve(:stirrer) }
+  @stirrer = speed
+}
 
 pub fn Batch.set_jacket(edit self, temperature: Temperature) { @jacket = temperature }
 
@@ -88,6 +97,7 @@ fn Batch.tick(edit self) {
   @controller.record_feed(dose)
 
   @vessel.stir(@recipe, @stirrer)
+  @controller.record_stirring(@recipe, @stirrer, @temperature())
   @vessel.react(@recipe, @stirrer)
   if @jacket is some(jacket) {
     @controller.record_cooling(@vessel.cool(@recipe, @stirrer, jacket))

@@ -77,3 +77,49 @@ test "a rate that's refused leaves the old one in force" {
   expect batch.open_feed(9_000_000) fails :limit
   expect batch.feed == :open(10_000)
 }
+
+test "stopping the stirrer closes the feed, and starting it doesn't reopen it" {
+  var batch = feeding(recipe.standard, 10_000)
+  batch.run(10)
+  batch.set_stirrer(0)
+  expect batch.open_feed(1) fails :stirrer
+
+  batch.run(10)
+  batch.set_stirrer(30)
+  batch.run(10)
+  expect batch.feed == :closed(:stirrer, 10)
+  expect batch.controller.fed == 100_000
+}
+
+test "over a layer the stirrer restarts gently, and reaches full speed once that's mixed in" {
+  var batch = feeding(cold, 10_000)
+  batch.run(300)
+  batch.set_stirrer(0)
+  batch.run(600)
+  expect batch.vessel.layer > 2_900_000
+  expect batch.set_stirrer(each(31, 99, 100)) fails :layer
+
+  // Nor can it be sped up in two steps. At 30 g/s, the layer of nearly 3 kg takes 100 s.
+  batch.set_stirrer(30)
+  batch.run(99)
+  expect batch.set_stirrer(100) fails :layer
+  batch.run(1)
+  batch.set_stirrer(100)
+  expect batch.vessel.layer == 0
+}
+
+test "feeding faster than the stirrer mixes leaves a layer too" {
+  var batch = feeding(recipe.standard, 60_000)
+  batch.set_stirrer(50)
+  batch.run(10)
+  expect (batch.vessel.layer, batch.controller.possible_layer) == (100_000, 100_000)
+  expect batch.set_stirrer(51) fails :layer
+  batch.set_stirrer(40)
+}
+
+test "a vessel that has stood with no feed may start at full speed" {
+  var batch = Batch(recipe.standard)
+  batch.set_jacket(70_000)
+  batch.run(600)
+  batch.set_stirrer(100)
+}

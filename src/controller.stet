@@ -2,7 +2,7 @@
 // the thermometer. It can't see inside the vessel, and knows nothing of how fast the reaction goes.
 import server/store
 import ./recipe { PositiveMass, Recipe }
-import ./units { Energy, Mass }
+import ./units { Energy, Mass, Speed }
 
 // The feed never slows to less than one part in this many. If even that builds up, it's stopped.
 const slowest_parts = 10
@@ -10,13 +10,29 @@ const slowest_parts = 10
 // What the feed may do in the next second, and how many mg it adds.
 pub type Pace = full(Mass) | slowed(Mass) | stopped
 
-pub type Controller { pub readonly fed: Mass = 0, pub readonly removed: Energy = 0 }
+pub type Controller {
+  pub readonly fed: Mass = 0,
+  pub readonly removed: Energy = 0,
+  pub readonly possible_layer: Mass = 0,  // the most that could be lying unmixed
+}
 
 pub Controller is store.Row
 
 pub fn Controller.new() -> Controller { Controller {} }
 
-pub fn Controller.record_feed(edit self, dose: Mass) { @fed += dose }
+pub fn Controller.record_feed(edit self, dose: Mass) {
+  @fed += dose
+  @possible_layer += dose
+}
+
+// Nothing shows how fast a still batch separates, so all that's unreacted is taken to have.
+pub fn Controller.record_stirring(edit self, recipe: Recipe, speed: Speed, temperature: Int) {
+  @possible_layer = if speed == 0 {
+    @unreacted(recipe, temperature)
+  } else {
+    max(@possible_layer - recipe.mixing_at(speed), 0)
+  }
+}
 
 pub fn Controller.record_cooling(edit self, removed: Energy) { @removed += removed }
 

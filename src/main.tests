@@ -34,13 +34,15 @@ fn send_all(connection: Str, requests: [Str]) -> Text {
 test "a client feeds a vessel, and compares the estimate with what's inside" {
   with_server(() => {
     expect send("client", "NEW a")
-      == "OK time=0 temp=60.000 forecast=60.000 limit=100.000 unreacted=0.000 fed=0.000 "
-        + "stock=40000.000 removed=0.000 stirrer=0 jacket=60.000 feed=closed cause=command since=0"
+      == "OK time=0 temp=60.000 forecast=60.000 limit=100.000 unreacted=0.000 possible_layer=0.000 "
+        + "fed=0.000 stock=40000.000 removed=0.000 stirrer=0 jacket=60.000 "
+        + "feed=closed cause=command since=0"
 
     // Of the first second's 10 g, 80 mg react. Their 160 J don't yet move the thermometer.
     expect send_all("client", ["STIR a 100", "FEED a 10", "RUN a FOR 1"])
-      == "OK time=1 temp=60.000 forecast=60.050 limit=100.000 unreacted=10.000 fed=10.000 "
-        + "stock=39990.000 removed=0.000 stirrer=100 jacket=60.000 feed=open rate=10.000"
+      == "OK time=1 temp=60.000 forecast=60.050 limit=100.000 unreacted=10.000 possible_layer=0.000 "
+        + "fed=10.000 stock=39990.000 removed=0.000 stirrer=100 jacket=60.000 "
+        + "feed=open rate=10.000"
     expect send("client", "INSIDE a") == "OK layer=0.000 mixed=9.920 reacted=0.080"
   })
 }
@@ -105,5 +107,17 @@ test "a client sees a cold batch's feed slow and stop, and is refused more" {
     expect (field(stopped, "feed"), field(stopped, "cause")) == ("closed", "limit")
     expect send("client", "FEED a 10000").starts_with("ERR limit")
     expect send("client", "STATUS a") == stopped
+  })
+}
+
+test "when one client opens the feed as another stops the stirrer, the feed ends up closed" {
+  with_server(() => {
+    _ = send_all("owner", ["NEW a", "STIR a 100"])
+    _ = simulate(
+      only: [],
+      () => tasks.all(() => send("x", "FEED a 10"), () => send("y", "STIR a 0")),
+    )
+    status = send("owner", "RUN a FOR 60")
+    expect (field(status, "feed"), field(status, "fed")) == ("closed", "0.000")
   })
 }

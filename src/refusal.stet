@@ -10,4 +10,6 @@ pub table Refusal | explanation: Str {
   complete        | "the whole charge has been fed"
   past            | "the vessel's clock is already past that time"
   limit           | "with that feed, a cooling failure would pass the limit"
+  stirrer         | "the stirrer is stopped"
+  layer           | "there may be an unmixed layer, so stir gently until it's gone"
 }

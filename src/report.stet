@@ -11,6 +11,7 @@ pub fn status_line(batch: Batch) -> Text {
     "forecast={thousandths(batch.forecast())}",
     "limit={thousandths(batch.recipe.limit)}",
     "unreacted={thousandths(batch.estimate())}",
+    "possible_layer={thousandths(batch.controller.possible_layer)}",
     "fed={thousandths(batch.controller.fed)}",
     "stock={thousandths(batch.stock())}",
     "removed={thousandths(batch.controller.removed)}",
