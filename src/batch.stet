@@ -15,6 +15,7 @@ pub type Cause =
   | complete  // The whole charge is in.
   | limit     // With any more, a cooling failure would have passed the limit.
   | stirrer   // The stirrer stopped.
+  | cooling   // The cooling failed.
 
 // A feed that has closed stays closed until it's commanded to open. The rate is in mg each second.
 pub type Feed = open(rate: PositiveMass) | closed(cause: Cause, at: Size)
@@ -64,6 +65,7 @@ pub fn Batch.next_dose(self) -> Mass {
 pub fn Batch.open_feed(edit self, rate: PositiveMass) {
   if @stock() == 0 { fail Refusal.complete }
   if @stirrer == 0 { fail Refusal.stirrer }
+  if @jacket is none { fail Refusal.cooling }
   if @controller.pace(@recipe, rate) is :stopped { fail Refusal.limit }
   @feed = :open(rate)
 }
@@ -76,9 +78,16 @@ pub fn Batch.set_stirrer(edit self, speed: Speed) {
   @stirrer = speed
 }
 
-pub fn Batch.set_jacket(edit self, temperature: Temperature) { @jacket = temperature }
+pub fn Batch.set_jacket(edit self, temperature: Temperature) {
+  if temperature > @recipe.limit { fail Refusal.hot }
+  @jacket = temperature
+}
 
-pub fn Batch.lose_cooling(edit self) { @jacket = none }
+// The forecast counts only what's in the vessel, so it comes true only if the feed stops too.
+pub fn Batch.lose_cooling(edit self) {
+  @shut_valve(:cooling)
+  @jacket = none
+}
 
 // A feed that's already closed keeps its first cause.
 fn Batch.shut_valve(edit self, cause: Cause) {

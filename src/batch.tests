@@ -27,11 +27,13 @@ test "a cold batch builds up ingredient that the thermometer misses, and the est
 
 test "a cooling failure brings the temperature that was forecast" {
   var batch = feeding(cold, 10_000)
-  batch.run(1_000)
+  batch.run(700)
   forecast = batch.forecast()
 
-  batch.close_feed()
   batch.lose_cooling()
+  expect batch.feed == :closed(:cooling, 700)
+  expect batch.open_feed(1) fails :cooling
+
   batch.run(86_400)
   expect batch.vessel.unreacted() == 0
   expect forecast - 1 <= batch.temperature() <= forecast
@@ -122,4 +124,12 @@ test "a vessel that has stood with no feed may start at full speed" {
   batch.set_jacket(70_000)
   batch.run(600)
   batch.set_stirrer(100)
+}
+
+test "the jacket may be as hot as the limit, and no hotter" {
+  var batch = Batch(recipe.standard)
+  expect batch.set_jacket(100_001) fails :hot
+  batch.set_jacket(100_000)
+  batch.run(86_400)
+  expect batch.temperature() == 99_999
 }

@@ -12,4 +12,6 @@ pub table Refusal | explanation: Str {
   limit           | "with that feed, a cooling failure would pass the limit"
   stirrer         | "the stirrer is stopped"
   layer           | "there may be an unmixed layer, so stir gently until it's gone"
+  cooling         | "the cooling has failed"
+  hot             | "the jacket can't be hotter than the limit"
 }
