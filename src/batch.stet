@@ -16,6 +16,7 @@ pub type Cause =
   | limit     // With any more, a cooling failure would have passed the limit.
   | stirrer   // The stirrer stopped.
   | cooling   // The cooling failed.
+  | quench    // The batch was quenched.
 
 // A feed that has closed stays closed until it's commanded to open. The rate is in mg each second.
 pub type Feed = open(rate: PositiveMass) | closed(cause: Cause, at: Size)
@@ -42,7 +43,9 @@ pub fn Batch.temperature(self) -> Int { @vessel.temperature(@recipe) }
 
 pub fn Batch.estimate(self) -> Int { @controller.unreacted(@recipe, @temperature()) }
 
-pub fn Batch.forecast(self) -> Int { @controller.forecast(@recipe) }
+pub fn Batch.forecast(self) -> Int {
+  if @controller.is_quenched() { @temperature() } else { @controller.forecast(@recipe) }
+}
 
 // The ingredient that's still to be fed.
 pub fn Batch.stock(self) -> Int { @recipe.charge - @controller.fed }
@@ -63,6 +66,7 @@ pub fn Batch.next_dose(self) -> Mass {
 // ## Commands
 
 pub fn Batch.open_feed(edit self, rate: PositiveMass) {
+  if @controller.is_quenched() { fail Refusal.quenched }
   if @stock() == 0 { fail Refusal.complete }
   if @stirrer == 0 { fail Refusal.stirrer }
   if @jacket is none { fail Refusal.cooling }
@@ -89,6 +93,14 @@ pub fn Batch.lose_cooling(edit self) {
   @jacket = none
 }
 
+// This ends the batch, though it can still be stirred and cooled. A second quench does nothing.
+pub fn Batch.quench(edit self) {
+  if @controller.is_quenched() { return }
+  @shut_valve(:quench)
+  @vessel.quench()
+  @controller.record_quench(@time)
+}
+
 // A feed that's already closed keeps its first cause.
 fn Batch.shut_valve(edit self, cause: Cause) {
   if @feed is :open(_) { @feed = :closed(cause, @time) }
@@ -113,6 +125,7 @@ fn Batch.tick(edit self) {
   }
 
   @time += 1
+  if @forecast() > @recipe.limit { @quench() }
   if @stock() == 0 { @shut_valve(:complete) }
   if @pace() is :stopped { @shut_valve(:limit) }
 }

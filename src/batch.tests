@@ -133,3 +133,32 @@ test "the jacket may be as hot as the limit, and no hotter" {
   batch.run(86_400)
   expect batch.temperature() == 99_999
 }
+
+test "warming a loaded batch quenches it in the second that its forecast passes the limit" {
+  var batch = feeding(cold, 50_000)
+  batch.run(600)
+  batch.set_jacket(60_000)
+  while not batch.controller.is_quenched() {
+    expect batch.forecast() <= 100_000
+    batch.run(1)
+  }
+
+  expect batch.controller.forecast(cold) > 100_000
+  expect batch.vessel.quenched > 19_000_000
+  expect batch.vessel.reacted + batch.vessel.quenched == batch.controller.fed
+  expect (batch.estimate(), batch.forecast()) == (0, batch.temperature())
+
+  batch.run(86_400)
+  expect batch.temperature() == 59_999
+}
+
+test "a batch that's fed right up to its limit survives a cooling failure without a quench" {
+  var batch = feeding(recipe.standard, 8_000_000)
+  batch.run(1)
+  expect batch.forecast() == 100_000
+
+  batch.lose_cooling()
+  batch.run(86_400)
+  expect not batch.controller.is_quenched()
+  expect batch.temperature() == 99_999  // The jacket removed a few joules in the first second.
+}

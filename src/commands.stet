@@ -13,6 +13,7 @@ pub type Command =
   | stir(Speed)
   | jacket(Temperature)
   | lose_cooling
+  | quench
   | run_for(RunLength)
   | run_to(Size)
 
@@ -23,6 +24,7 @@ pub fn apply(edit batch: Batch, command: Command) fails Refusal {
     :stir(speed) => batch.set_stirrer(speed)
     :jacket(temperature) => batch.set_jacket(temperature)
     :lose_cooling => batch.lose_cooling()
+    :quench => batch.quench()
     :run_for(seconds) => batch.run(seconds)
     :run_to(time) => {
       if time < batch.time { fail Refusal.past }

@@ -14,6 +14,7 @@ pub type Controller {
   pub readonly fed: Mass = 0,
   pub readonly removed: Energy = 0,
   pub readonly possible_layer: Mass = 0,  // the most that could be lying unmixed
+  pub readonly quenched_at: Size? = none,
 }
 
 pub Controller is store.Row
@@ -36,19 +37,27 @@ pub fn Controller.record_stirring(edit self, recipe: Recipe, speed: Speed, tempe
 
 pub fn Controller.record_cooling(edit self, removed: Energy) { @removed += removed }
 
+pub fn Controller.record_quench(edit self, time: Size) {
+  @quenched_at = time
+  @possible_layer = 0
+}
+
+pub fn Controller.is_quenched(self) -> Bool { @quenched_at is not none }
+
 // All the heat that the ingredient brought and the jacket hasn't removed. It has either warmed the
 // batch already, or is still to be released.
 fn Controller.unremoved_heat(self, recipe: Recipe) -> Int { @fed * recipe.heat - @removed }
 
 // Estimates the mg that haven't reacted. The thermometer rounds down, so any error is upward.
 pub fn Controller.unreacted(self, recipe: Recipe, temperature: Int) -> Int {
+  if @is_quenched() { return 0 }
   warming = recipe.capacity * (temperature - recipe.start)
   min((@unremoved_heat(recipe) - warming).ceil_div(recipe.heat), @fed)
 }
 
-// The temperature that a total cooling failure would bring, rounded up. That's the present one plus
-// the rise from what's unreacted. The thermometer's reading cancels out of that sum, and is left
-// out so that its rounding can't nudge a batch over the limit.
+// The temperature, rounded up, that a total cooling failure would bring unless the batch is
+// quenched. That's the present one plus the rise from what's unreacted. The thermometer's reading
+// cancels out of that sum, and is left out so that its rounding can't nudge a batch over the limit.
 pub fn Controller.forecast(self, recipe: Recipe) -> Int {
   recipe.start + @unremoved_heat(recipe).ceil_div(recipe.capacity)
 }

@@ -35,15 +35,15 @@ test "a client feeds a vessel, and compares the estimate with what's inside" {
   with_server(() => {
     expect send("client", "NEW a")
       == "OK time=0 temp=60.000 forecast=60.000 limit=100.000 unreacted=0.000 possible_layer=0.000 "
-        + "fed=0.000 stock=40000.000 removed=0.000 stirrer=0 jacket=60.000 "
+        + "fed=0.000 stock=40000.000 removed=0.000 stirrer=0 jacket=60.000 quenched_at=none "
         + "feed=closed cause=command since=0"
 
     // Of the first second's 10 g, 80 mg react. Their 160 J don't yet move the thermometer.
     expect send_all("client", ["STIR a 100", "FEED a 10", "RUN a FOR 1"])
       == "OK time=1 temp=60.000 forecast=60.050 limit=100.000 unreacted=10.000 possible_layer=0.000 "
-        + "fed=10.000 stock=39990.000 removed=0.000 stirrer=100 jacket=60.000 "
+        + "fed=10.000 stock=39990.000 removed=0.000 stirrer=100 jacket=60.000 quenched_at=none "
         + "feed=open rate=10.000"
-    expect send("client", "INSIDE a") == "OK layer=0.000 mixed=9.920 reacted=0.080"
+    expect send("client", "INSIDE a") == "OK layer=0.000 mixed=9.920 reacted=0.080 quenched=0.000"
   })
 }
 
@@ -119,5 +119,18 @@ test "when one client opens the feed as another stops the stirrer, the feed ends
     )
     status = send("owner", "RUN a FOR 60")
     expect (field(status, "feed"), field(status, "fed")) == ("closed", "0.000")
+  })
+}
+
+test "a quench closes the feed for good, and accounts for the layer" {
+  with_server(() => {
+    _ = send_all("client", ["NEW a", "STIR a 1", "FEED a 10", "RUN a FOR 1"])
+    status = send("client", "QUENCH a")
+    expect status.ends_with("quenched_at=1 feed=closed cause=quench since=1")
+    expect send("client", "INSIDE a") == "OK layer=0.000 mixed=0.000 reacted=0.001 quenched=9.999"
+    expect send("client", "FEED a 1").starts_with("ERR quenched")
+
+    again = send_all("client", ["STIR a 0", "RUN a FOR 9", "STIR a 100", "QUENCH a"])
+    expect field(again, "quenched_at") == "1"
   })
 }

@@ -17,6 +17,7 @@ table Verb | word: Str {
   feed     | "FEED"
   stir     | "STIR"
   jacket   | "JACKET"
+  quench   | "QUENCH"
   run      | "RUN"
   status   | "STATUS"
   inside   | "INSIDE"
@@ -34,6 +35,7 @@ pub fn parse(line: [u8]) -> Request fails Refusal {
     (:feed, [name, rate]) => :command(parse_name(name), parse_feed(rate))
     (:stir, [name, speed]) => :command(parse_name(name), :stir(in_range(Speed.of(whole(speed)))))
     (:jacket, [name, setting]) => :command(parse_name(name), parse_jacket(setting))
+    (:quench, [name]) => :command(parse_name(name), :quench)
     (:run, [name, how, seconds]) => :command(parse_name(name), parse_run(how, seconds))
     (:status, [name]) => :status(parse_name(name))
     (:inside, [name]) => :inside(parse_name(name))

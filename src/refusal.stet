@@ -14,4 +14,5 @@ pub table Refusal | explanation: Str {
   layer           | "there may be an unmixed layer, so stir gently until it's gone"
   cooling         | "the cooling has failed"
   hot             | "the jacket can't be hotter than the limit"
+  quenched        | "the batch has been quenched"
 }

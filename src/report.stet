@@ -17,6 +17,7 @@ pub fn status_line(batch: Batch) -> Text {
     "removed={thousandths(batch.controller.removed)}",
     "stirrer={batch.stirrer}",
     "jacket={batch.jacket.map(jacket => thousandths(jacket)) else "off"}",
+    "quenched_at={batch.controller.quenched_at.map(time => "{time}") else "none"}",
     feed_words(batch),
   ].join(" ")
 }
@@ -37,6 +38,7 @@ pub fn inside_line(batch: Batch) -> Text {
     "layer={thousandths(batch.vessel.layer)}",
     "mixed={thousandths(batch.vessel.mixed)}",
     "reacted={thousandths(batch.vessel.reacted)}",
+    "quenched={thousandths(batch.vessel.quenched)}",
   ].join(" ")
 }
 

@@ -16,6 +16,7 @@ pub type Vessel {
   pub readonly layer: Mass = 0,  // unmixed, and so unable to react
   pub readonly mixed: Mass = 0,
   pub readonly reacted: Mass = 0,
+  pub readonly quenched: Mass = 0,
   pub readonly heat: Energy,  // what the batch holds, counted from 0 °C
 }
 
@@ -30,6 +31,13 @@ pub fn Vessel.temperature(self, recipe: Recipe) -> Int { @heat.floor_div(recipe.
 
 // Feed lands on top of the batch.
 pub fn Vessel.pour(edit self, dose: Mass) { @layer += dose }
+
+// An inhibitor destroys all that hasn't reacted, at once and with no heat.
+pub fn Vessel.quench(edit self) {
+  @quenched += @unreacted()
+  @layer = 0
+  @mixed = 0
+}
 
 // This and the next two methods each simulate one second.
 pub fn Vessel.stir(edit self, recipe: Recipe, speed: Speed) {
