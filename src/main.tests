@@ -134,3 +134,17 @@ test "a quench closes the feed for good, and accounts for the layer" {
     expect field(again, "quenched_at") == "1"
   })
 }
+
+test "vessels are listed, run apart, and can be dropped" {
+  with_server(() => {
+    expect send("client", "LIST") == "OK"
+    _ = send_all("client", ["NEW b", "NEW a", "RUN b FOR 5"])
+    expect send("client", "LIST") == "OK a b"
+    expect field(send("client", "STATUS a"), "time") == "0"
+
+    expect send("client", "DROP b") == "OK"
+    expect send("client", "DROP b").starts_with("ERR missing")
+    expect field(send("client", "NEW b"), "time") == "0"
+    expect send("client", "HELP").starts_with("OK NEW name")
+  })
+}

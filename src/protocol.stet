@@ -11,24 +11,37 @@ pub type Request =
   | status(Name)
   | inside(Name)
   | recipe(Name)
+  | drop(Name)
+  | list
+  | help
 
-table Verb | word: Str {
-  new      | "NEW"
-  feed     | "FEED"
-  stir     | "STIR"
-  jacket   | "JACKET"
-  quench   | "QUENCH"
-  run      | "RUN"
-  status   | "STATUS"
-  inside   | "INSIDE"
-  recipe   | "RECIPE"
+table Verb | arguments: Str {
+  new      | "name [key=value ...]"
+  feed     | "name grams-per-second"
+  stir     | "name percent"
+  jacket   | "name degrees|OFF"
+  quench   | "name"
+  run      | "name FOR|TO seconds"
+  status   | "name"
+  inside   | "name"
+  recipe   | "name"
+  drop     | "name"
+  list     | ""
+  help     | ""
+}
+
+pub fn usage() -> Text {
+  Verb.all
+    .map(verb => "{verb.name.upper_ascii()} {verb.arguments}")
+    .map(line => copy line.trim_end())
+    .join("; ")
 }
 
 pub fn parse(line: [u8]) -> Request fails Refusal {
   words = (line.utf8() else fail Refusal.unknown).words().list()
   first = words.first() else fail Refusal.unknown
   verb =
-    Verb.all.first_where(verb => verb.word.equals_no_case_ascii(first)) else fail Refusal.unknown
+    Verb.all.first_where(verb => verb.name.equals_no_case_ascii(first)) else fail Refusal.unknown
 
   match (verb, words[1..]) {
     (:new, [name, ..]) => :new(parse_name(name), parse_recipe(words[2..]))
@@ -40,6 +53,9 @@ pub fn parse(line: [u8]) -> Request fails Refusal {
     (:status, [name]) => :status(parse_name(name))
     (:inside, [name]) => :inside(parse_name(name))
     (:recipe, [name]) => :recipe(parse_name(name))
+    (:drop, [name]) => :drop(parse_name(name))
+    (:list, []) => :list
+    (:help, []) => :help
     else => fail Refusal.args
   }
 }

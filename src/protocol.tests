@@ -20,3 +20,6 @@ expect parse("RUN a TO 90000") == :command("a", :run_to(90_000))
 expect parse(each("FEED a", "RUN a 60", "RUN a BY 60", "STATUS a b")) fails :args
 expect parse("FEED a {each("-1", "0.0001", "nan", "99999999999999999999")}") fails :bad
 expect parse(each("STIR a 101", "JACKET a -50.001", "RUN a FOR 86401", "RUN a TO -1")) fails :bad
+
+expect usage().starts_with("NEW name [key=value ...]; FEED name grams-per-second; ")
+expect usage().ends_with("; DROP name; LIST; HELP")

@@ -36,3 +36,10 @@ pub fn State.apply(edit self, name: Name, command: Command) -> Batch {
   commands.apply(edit batch, command)
   batch
 }
+
+pub fn State.remove(edit self, name: Name) {
+  if not @batches.has(name) { fail Refusal.missing }
+  @batches.remove(name)
+}
+
+pub fn State.names(self) -> List<Name> { @batches.all().keys() }

@@ -55,6 +55,12 @@ fn respond(request: Request) -> Text {
     :status(name) => "OK {report.status_line(database.state().batch(name))}"
     :inside(name) => "OK {report.inside_line(database.state().batch(name))}"
     :recipe(name) => "OK {report.recipe_line(database.state().batch(name).recipe)}"
+    :drop(name) => {
+      database.change(rules.no_caller(), (state, _) => state.remove(name))
+      "OK"
+    }
+    :list => "OK{database.state().names().map(name => " {name}").join("")}"
+    :help => "OK {protocol.usage()}"
   }
 }
 
