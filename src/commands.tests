@@ -1,0 +1,111 @@
+// Gives a batch any commands, and checks the rules from outside after each one and each second.
+import ./recipe { Recipe }
+
+type Seconds = Int where 0 <= it <= 200
+
+// Rates and jacket settings are also drawn near the standard recipe's, where more happens.
+type Step =
+  | feed_slowly(u16)
+  | feed_at(PositiveMass)
+  | close_feed
+  | stir(Speed)
+  | jacket_near_start(i8)
+  | jacket_at(Temperature)
+  | lose_cooling
+  | quench
+  | wait(Seconds)
+
+fn command_for(step: Step, recipe: Recipe) -> Command? {
+  match step {
+    :feed_slowly(rate) => :open_feed(10 * Int(rate) + 1)
+    :feed_at(rate) => :open_feed(rate)
+    :close_feed => :close_feed
+    :stir(speed) => :stir(speed)
+    :jacket_near_start(degrees) => :jacket(try Temperature.of(recipe.start + 1_000 * Int(degrees)))
+    :jacket_at(temperature) => :jacket(temperature)
+    :lose_cooling => :lose_cooling
+    :quench => :quench
+    :wait(_) => none
+  }
+}
+
+fn expect_safe(batch: Batch, fed: Int) {
+  vessel = batch.vessel
+  expect vessel.layer + vessel.mixed + vessel.reacted + vessel.quenched == fed
+  expect batch.controller.fed == fed and batch.stock() == batch.recipe.charge - fed
+  expect batch.temperature() <= batch.forecast() <= batch.recipe.limit
+  expect batch.estimate() >= vessel.layer + vessel.mixed
+  expect batch.controller.possible_layer >= vessel.layer
+  expect (batch.feed is :open(_)) == (batch.next_dose() > 0)
+  if batch.stirrer == 0 { expect batch.next_dose() == 0 }
+}
+
+fn try_steps(recipe: Recipe, steps: [Step]) {
+  var batch = Batch(recipe), fed = 0
+  apply(edit batch, :stir(100))
+  for step in steps {
+    before = copy batch
+    if step is :wait(seconds) {
+      for _ in 0..seconds {
+        fed += batch.next_dose()
+        apply(edit batch, :run_for(1))
+        expect_safe(batch, fed)
+      }
+
+      // Pausing after every second gives the same batch as not pausing at all.
+      var unpaused = copy before
+      apply(edit unpaused, :run_to(batch.time))
+      expect unpaused == batch
+    } else if command_for(step, recipe) is some(command) {
+      apply(edit batch, command) catch _ { expect batch == before }
+      expect_safe(batch, fed)
+      if before.vessel.layer > 0 { expect batch.stirrer <= max(before.stirrer, 30) }
+    }
+  }
+
+  // Whatever came before, the batch survives a cooling failure, and gets no hotter than forecast.
+  forecast = batch.forecast()
+  quenched = batch.vessel.quenched
+  apply(edit batch, :lose_cooling)
+  apply(edit batch, :run_for(2_000))
+  expect_safe(batch, fed)
+  expect batch.forecast() == forecast and batch.vessel.quenched == quenched
+}
+
+test "the rules hold for any recipe" (recipe: Recipe, steps: List<Step>) {
+  try_steps(recipe, steps)
+}
+
+test "the rules hold for a batch that's been fed nearly to its limit" (
+  is_cold: Bool,
+  steps: List<Step>,
+) {
+  loading: List<Step> = [:feed_at(200_000), :wait(if is_cold { 95 } else { 40 })]
+  try_steps(Recipe { ..recipe.standard, start: if is_cold { 0 } else { 60_000 } }, loading + steps)
+}
+
+test "the rules hold at the ends of every range" {
+  capacity = each(1, 100_000_000)
+  recipe = Recipe {
+    charge: units.max_mass,
+    heat: each(1, 20_000),
+    half_life: each(1, 1_000_000_000),
+    doubling: 1_000,
+    capacity,
+    cooling: capacity,
+    mixing: each(1, units.max_mass),
+    start: each(units.min_temperature, units.max_temperature - 1),
+    limit: units.max_temperature,
+    margin: 100_000,
+  }
+
+  try_steps(recipe, [
+    :feed_at(each(1, 10_000_000, units.max_mass)),
+    :wait(30),
+    :jacket_at(units.min_temperature),
+    :wait(30),
+    :stir(0),
+    :jacket_at(units.max_temperature),
+    :wait(30),
+  ])
+}
