@@ -1,6 +1,6 @@
 // These tests run the real main on a simulated network, disk and clock.
 import tasks
-import server/scenarios { power_loss, start, write_bytes }
+import server/scenarios { kill, power_loss, send_sigterm, set_disk_fault, start, wait, write_bytes }
 
 with scenarios
 
@@ -146,5 +146,71 @@ test "vessels are listed, run apart, and can be dropped" {
     expect send("client", "DROP b").starts_with("ERR missing")
     expect field(send("client", "NEW b"), "time") == "0"
     expect send("client", "HELP").starts_with("OK NEW name")
+  })
+}
+
+// ## Restarts and faults
+
+// This passes through slowed feed, a layer, a cooling failure and a quench.
+const experiment: List<Text> = [
+  "STIR # 100",
+  "FEED # 50.001",
+  "RUN # FOR 380",
+  "STIR # 0",
+  "RUN # FOR 60",
+  "STIR # 100",
+  "JACKET # OFF",
+  "RUN # FOR 60",
+  "JACKET # 90",
+  "RUN # FOR 600",
+  "INSIDE #",
+]
+
+test "an experiment that's restarted after every command matches one that never was" {
+  with_server(() => {
+    _ = send_all("client", ["NEW steady start=0", "NEW shaken start=0"])
+    expected = experiment.map(request => send("client", request.replace("#", "steady")))
+    expect expected[5].starts_with("ERR layer") and field(expected[10], "quenched") != "0.000"
+
+    for i, request in experiment {
+      expect send("client-{i}", request.replace("#", "shaken")) == expected[i]
+      match i % 3 {
+        0 => power_loss()
+        1 => kill()
+        else => send_sigterm()
+      }
+
+      wait(1m)  // No simulated time passes while the server is down.
+      start([])
+    }
+  })
+}
+
+// This runs many times, each with a different fault: a crash, a power loss, a full disk or a failed
+// sync, at each write and sync in turn.
+test "whatever fails, a run is saved whole or not at all, and repeating it feeds nothing twice" {
+  with_server(() => {
+    before = send_all("writer", ["NEW a", "STIR a 100", "FEED a 1.001"])
+    after = send_all("writer", ["NEW twin", "STIR twin 100", "FEED twin 1.001", "RUN twin TO 60"])
+    reply = simulate(() => send("writer", "RUN a TO 60"))
+
+    status = send("reader", "STATUS a")
+    expect status == after or (status == before and not reply.starts_with("OK"))
+    expect send("reader", "RUN a TO 60") == after
+    expect field(after, "fed") == "60.060"
+  })
+}
+
+test "a command that can't be saved isn't seen, and those sent after it don't run" {
+  with_server(() => {
+    before = send_all("writer", ["NEW a", "STIR a 100", "FEED a 10"])
+    set_disk_fault(:full)
+    reply = write_bytes("writer", "FEED a 0\nRUN a FOR 60\n", 10s)
+    expect reply.bytes() == "ERR down the command may or may not have been saved\n"
+    expect reply.is_closed()
+    expect send("reader", "STATUS a") == before
+
+    set_disk_fault(:ok)
+    expect field(send("reader", "FEED a 0"), "feed") == "closed"
   })
 }

@@ -3,6 +3,8 @@
 import os
 import socket
 import subprocess
+from concurrent.futures import ThreadPoolExecutor
+from decimal import Decimal
 
 PORT = int(os.environ["PORT"])
 
@@ -31,13 +33,46 @@ class Client:
         return dict(word.split("=") for word in replies[-1].split()[1:])
 
 
+def run_the_largest_batch():
+    client = Client()
+    client.ok("NEW big charge=10000000 heat=20000 capacity=100000000 cooling=100000000 limit=400"
+              " mixing=10000000", "STIR big 100", "FEED big 200")
+    status = client.ok("RUN big FOR 86400")
+    assert (status["fed"], status["cause"]) == ("10000000.000", "complete"), status
+    assert client.ok("INSIDE big")["reacted"] == "10000000.000"
+
+
+def share_one_vessel():
+    Client().ok("NEW shared", "STIR shared 100", "FEED shared 1.001")
+    with ThreadPoolExecutor(100) as pool:
+        totals = pool.map(lambda _: Client().ok("RUN shared FOR 1")["fed"], range(100))
+    assert sorted(map(Decimal, totals)) == [Decimal("1.001") * n for n in range(1, 101)]
+
+
+def fill_the_server():
+    """Adds vessels with the longest names, until there are 10,000."""
+    names = [f"{n:032}" for n in range(10_000 - 2)]
+    with ThreadPoolExecutor(100) as pool:
+        list(pool.map(lambda i: Client().ok(*(f"NEW {name}" for name in names[i::100])), range(100)))
+    assert Client().send("NEW extra")[0].startswith("ERR full")
+
+
+def everything_saved():
+    return Client().send("LIST", "STATUS big", "INSIDE big", "STATUS shared", "INSIDE shared")
+
+
 server = start_server()
 try:
-    Client().ok("NEW a heat=900")
+    run_the_largest_batch()
+    share_one_vessel()
+    fill_the_server()
+    before = everything_saved()
+    assert len(before[0].split()) == 1 + 10_000
+
     server.kill()
     server.wait()
     server = start_server()
-    assert Client().ok("RECIPE a")["heat"] == "900"
+    assert everything_saved() == before
 
     server.terminate()
     assert server.wait(10) == 0
