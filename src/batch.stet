@@ -21,6 +21,11 @@ pub type Cause =
 // A feed that has closed stays closed until it's commanded to open. The rate is in mg each second.
 pub type Feed = open(rate: PositiveMass) | closed(cause: Cause, at: Size)
 
+// A feed that's already closed keeps its first cause.
+fn Feed.shut(edit self, cause: Cause, time: Size) {
+  if self is :open(_) { self = :closed(cause, time) }
+}
+
 pub type Batch {
   pub readonly recipe: Recipe,
   pub readonly time: Size = 0,  // simulated seconds
@@ -30,6 +35,28 @@ pub type Batch {
   pub readonly vessel: Vessel,
   pub readonly controller: Controller,
 }
+  // Every milligram that was fed is somewhere in the vessel, and none came from anywhere else.
+  claim @controller.fed == @vessel.layer + @vessel.mixed + @vessel.reacted + @vessel.quenched
+  claim @controller.fed <= @recipe.charge
+  claim if @controller.quenched_at is none {
+    @vessel.quenched == 0
+  } else {
+    @vessel.layer + @vessel.mixed == 0
+  }
+
+  // No heat is made or lost either, which is what the estimate rests on.
+  claim @vessel.heat + @controller.removed
+    == @recipe.capacity * @recipe.start + @vessel.reacted * @recipe.heat
+
+  // If all that's really unreacted reacted now, with no cooling, the batch wouldn't pass its limit.
+  claim @vessel.heat + (@vessel.layer + @vessel.mixed) * @recipe.heat
+    <= @recipe.capacity * @recipe.limit
+  claim if @jacket is some(jacket) { jacket <= @recipe.limit }
+
+  // The feed is open only while the stirrer turns, the cooling works and the batch is live.
+  claim if @feed is :open(_) {
+    @stirrer > 0 and @jacket is not none and @controller.quenched_at is none
+  }
 
 pub Batch is store.Row
 
@@ -74,11 +101,11 @@ pub fn Batch.open_feed(edit self, rate: PositiveMass) {
   @feed = :open(rate)
 }
 
-pub fn Batch.close_feed(edit self) { @shut_valve(:command) }
+pub fn Batch.close_feed(edit self) { @feed.shut(:command, @time) }
 
 pub fn Batch.set_stirrer(edit self, speed: Speed) {
   if @controller.possible_layer > 0 and speed > max(@stirrer, gentle_speed) { fail Refusal.layer }
-  if speed == 0 { @shut_valve(:stirrer) }
+  if speed == 0 { @feed.shut(:stirrer, @time) }
   @stirrer = speed
 }
 
@@ -89,21 +116,22 @@ pub fn Batch.set_jacket(edit self, temperature: Temperature) {
 
 // The forecast counts only what's in the vessel, so it comes true only if the feed stops too.
 pub fn Batch.lose_cooling(edit self) {
-  @shut_valve(:cooling)
+  @feed.shut(:cooling, @time)
   @jacket = none
 }
 
 // This ends the batch, though it can still be stirred and cooled. A second quench does nothing.
 pub fn Batch.quench(edit self) {
-  if @controller.is_quenched() { return }
-  @shut_valve(:quench)
-  @vessel.quench()
-  @controller.record_quench(@time)
+  if not @controller.is_quenched() {
+    quench_parts(edit @feed, edit @vessel, edit @controller, @time)
+  }
 }
 
-// A feed that's already closed keeps its first cause.
-fn Batch.shut_valve(edit self, cause: Cause) {
-  if @feed is :open(_) { @feed = :closed(cause, @time) }
+// This takes a batch's parts, since `tick` calls it on one that doesn't meet its claims yet.
+fn quench_parts(edit feed: Feed, edit vessel: Vessel, edit controller: Controller, time: Size) {
+  feed.shut(:quench, time)
+  vessel.quench()
+  controller.record_quench(time)
 }
 
 // ## Time
@@ -118,14 +146,17 @@ fn Batch.tick(edit self) {
   @controller.record_feed(dose)
 
   @vessel.stir(@recipe, @stirrer)
-  @controller.record_stirring(@recipe, @stirrer, @temperature())
+  @controller.record_stirring(@recipe, @stirrer, @vessel.temperature(@recipe))
   @vessel.react(@recipe, @stirrer)
   if @jacket is some(jacket) {
     @controller.record_cooling(@vessel.cool(@recipe, @stirrer, jacket))
   }
 
   @time += 1
-  if @forecast() > @recipe.limit { @quench() }
-  if @stock() == 0 { @shut_valve(:complete) }
-  if @pace() is :stopped { @shut_valve(:limit) }
+  if @controller.must_quench(@recipe) {
+    quench_parts(edit @feed, edit @vessel, edit @controller, @time)
+  }
+
+  if @stock() == 0 { @feed.shut(:complete, @time) }
+  if @pace() is :stopped { @feed.shut(:limit, @time) }
 }

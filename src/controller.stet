@@ -48,6 +48,11 @@ pub fn Controller.is_quenched(self) -> Bool { @quenched_at is not none }
 // batch already, or is still to be released.
 fn Controller.unremoved_heat(self, recipe: Recipe) -> Int { @fed * recipe.heat - @removed }
 
+// Whether, with `extra` mg more feed, that heat is more than the batch can hold at its limit.
+pub spec fn Controller.would_pass_limit(self, recipe: Recipe, extra: Int) -> Bool {
+  (@fed + extra) * recipe.heat - @removed > recipe.capacity * (recipe.limit - recipe.start)
+}
+
 // Estimates the mg that haven't reacted. The thermometer rounds down, so any error is upward.
 pub fn Controller.unreacted(self, recipe: Recipe, temperature: Int) -> Int {
   if @is_quenched() { return 0 }
@@ -59,11 +64,28 @@ pub fn Controller.unreacted(self, recipe: Recipe, temperature: Int) -> Int {
 // quenched. That's the present one plus the rise from what's unreacted. The thermometer's reading
 // cancels out of that sum, and is left out so that its rounding can't nudge a batch over the limit.
 pub fn Controller.forecast(self, recipe: Recipe) -> Int {
+  claim (result > recipe.limit) == @would_pass_limit(recipe, 0)
+
   recipe.start + @unremoved_heat(recipe).ceil_div(recipe.capacity)
+}
+
+pub fn Controller.must_quench(self, recipe: Recipe) -> Bool {
+  not @is_quenched() and @forecast(recipe) > recipe.limit
 }
 
 // Within the margin, the feed slows in proportion to the room that's left below the limit.
 pub fn Controller.pace(self, recipe: Recipe, rate: PositiveMass) -> Pace {
+  spec wanted = min(rate, recipe.charge - @fed)
+  claim match result {
+    :full(dose) => dose == wanted and not @would_pass_limit(recipe, dose)
+    :slowed(dose) => min(wanted, 1) <= dose <= wanted and not @would_pass_limit(recipe, dose)
+    :stopped => @would_pass_limit(recipe, wanted)
+  }
+
+  claim if result is not :stopped {
+    (result is :slowed(_)) == (@forecast(recipe) > recipe.limit - recipe.margin)
+  }
+
   room = recipe.limit - @forecast(recipe)
   share = room.clamp(recipe.margin / slowest_parts, recipe.margin)
   dose = min((rate * share).ceil_div(recipe.margin), recipe.charge - @fed)

@@ -61,9 +61,15 @@ pub fn Vessel.react(edit self, recipe: Recipe, speed: Speed) {
 
 // Returns the heat that the jacket removed, which is negative if it warmed the batch.
 pub fn Vessel.cool(edit self, recipe: Recipe, speed: Speed, jacket: Temperature) -> Energy {
+  // The batch moves toward the jacket's temperature, and never past it.
+  spec level = recipe.capacity * jacket
+  claim min(old @heat, level) <= @heat <= max(old @heat, level)
+  claim result == old @heat - @heat
+
   // Rounding toward zero keeps the batch from passing the jacket's temperature.
   difference = (@heat - recipe.capacity * jacket) / recipe.capacity
   conductance = (recipe.cooling * effectiveness(unstirred_cooling, speed)).ceil_div(100)
+  prove 0 <= conductance <= recipe.capacity
   removed = difference * conductance
   @heat -= removed
   removed
