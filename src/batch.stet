@@ -58,6 +58,25 @@ pub type Batch {
     @stirrer > 0 and @jacket is not none and @controller.quenched_at is none
   }
 
+  // The controller never overlooks a layer, and over a real one nothing speeds the stirrer past
+  // 30%.
+  claim @vessel.layer <= @controller.possible_layer
+  claim every method {
+    if old @vessel.layer > 0 and @stirrer > old @stirrer { @stirrer <= 30 }
+  }
+
+  // Totals only grow, and feed goes in only as time passes with the valve open.
+  claim every method {
+    @recipe == old @recipe
+      and @time >= old @time
+      and @controller.fed >= old @controller.fed
+      and @vessel.reacted >= old @vessel.reacted
+      and @vessel.quenched >= old @vessel.quenched
+  }
+  claim every method {
+    if @time == old @time or old @feed is not :open(_) { @controller.fed == old @controller.fed }
+  }
+
 pub Batch is store.Row
 
 pub fn Batch.new(recipe: Recipe) -> Batch {
@@ -66,11 +85,30 @@ pub fn Batch.new(recipe: Recipe) -> Batch {
 
 // ## Readings
 
-pub fn Batch.temperature(self) -> Int { @vessel.temperature(@recipe) }
+pub fn Batch.temperature(self) -> Int {
+  claim result * @recipe.capacity <= @vessel.heat < (result + 1) * @recipe.capacity
+  claim result <= @recipe.limit
 
-pub fn Batch.estimate(self) -> Int { @controller.unreacted(@recipe, @temperature()) }
+  @vessel.temperature(@recipe)
+}
+
+pub fn Batch.estimate(self) -> Int {
+  // It's never too low, and is too high by at most 1 mg plus what would warm the batch by 1 m°C.
+  spec excess = result - (@vessel.layer + @vessel.mixed)
+  claim excess >= 0 and (excess - 1) * @recipe.heat < @recipe.capacity
+
+  @controller.unreacted(@recipe, @temperature())
+}
+
+// What the thermometer would really come to show if the cooling failed now.
+spec fn Batch.runaway_temperature(self) -> Int {
+  (@vessel.heat + (@vessel.layer + @vessel.mixed) * @recipe.heat).floor_div(@recipe.capacity)
+}
 
 pub fn Batch.forecast(self) -> Int {
+  claim @runaway_temperature() <= result <= @runaway_temperature() + 1
+  claim result <= @recipe.limit
+
   if @controller.is_quenched() { @temperature() } else { @controller.forecast(@recipe) }
 }
 
@@ -93,6 +131,17 @@ pub fn Batch.next_dose(self) -> Mass {
 // ## Commands
 
 pub fn Batch.open_feed(edit self, rate: PositiveMass) {
+  // Feed is refused only for a reason, and the limit is one only if a second's feed would pass it.
+  spec is_ready = old @stirrer > 0
+    and old @jacket is not none
+    and old @controller.quenched_at is none
+    and old @stock() > 0
+  claim if succeeds { is_ready and @feed == :open(rate) and @next_dose() > 0 }
+  claim if fails {
+    self == old self
+      and (not is_ready or @controller.would_pass_limit(@recipe, min(rate, @stock())))
+  }
+
   if @controller.is_quenched() { fail Refusal.quenched }
   if @stock() == 0 { fail Refusal.complete }
   if @stirrer == 0 { fail Refusal.stirrer }
@@ -104,6 +153,9 @@ pub fn Batch.open_feed(edit self, rate: PositiveMass) {
 pub fn Batch.close_feed(edit self) { @feed.shut(:command, @time) }
 
 pub fn Batch.set_stirrer(edit self, speed: Speed) {
+  claim fails == (old @controller.possible_layer > 0 and speed > old @stirrer and speed > 30)
+  claim if succeeds { @stirrer == speed } else { self == old self }
+
   if @controller.possible_layer > 0 and speed > max(@stirrer, gentle_speed) { fail Refusal.layer }
   if speed == 0 { @feed.shut(:stirrer, @time) }
   @stirrer = speed
@@ -137,10 +189,29 @@ fn quench_parts(edit feed: Feed, edit vessel: Vessel, edit controller: Controlle
 // ## Time
 
 pub fn Batch.run(edit self, seconds: Size) {
+  claim @time == old @time + seconds
+
+  // With no cooling, a batch stays on course for what was forecast, and isn't quenched.
+  claim if old @jacket is none {
+    @runaway_temperature() == (old self).runaway_temperature()
+      and @controller.quenched_at == old @controller.quenched_at
+  }
+
   for _ in 0..seconds { @tick() }
 }
 
 fn Batch.tick(edit self) {
+  // The dose is the one that was reported, and isn't given if it would pass the limit.
+  spec added = (old self).next_dose()
+  claim @controller.fed == old @controller.fed + added
+  claim if added > 0 { not (old @controller).would_pass_limit(@recipe, added) }
+
+  // The controller quenches only a batch that the jacket has just warmed too far to survive.
+  claim if @controller.quenched_at != old @controller.quenched_at {
+    @controller.removed < old @controller.removed
+      and @vessel.heat + @vessel.quenched * @recipe.heat > @recipe.capacity * @recipe.limit
+  }
+
   dose = @next_dose()
   @vessel.pour(dose)
   @controller.record_feed(dose)
