@@ -58,8 +58,7 @@ pub type Batch {
     @stirrer > 0 and @jacket is not none and @controller.quenched_at is none
   }
 
-  // The controller never overlooks a layer, and over a real one nothing speeds the stirrer past
-  // 30%.
+  // The controller never overlooks a layer, and the stirrer is never turned up past 30% over one.
   claim @vessel.layer <= @controller.possible_layer
   claim every method {
     if old @vessel.layer > 0 and @stirrer > old @stirrer { @stirrer <= 30 }
