@@ -69,7 +69,7 @@ pub fn Vessel.cool(edit self, recipe: Recipe, speed: Speed, jacket: Temperature)
   // Rounding toward zero keeps the batch from passing the jacket's temperature.
   difference = (@heat - recipe.capacity * jacket) / recipe.capacity
   conductance = (recipe.cooling * effectiveness(unstirred_cooling, speed)).ceil_div(100)
-  prove 0 <= conductance <= recipe.capacity
+  prove 0 <= conductance <= recipe.capacity  // So a second closes at most the whole difference.
   removed = difference * conductance
   @heat -= removed
   removed
