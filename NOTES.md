@@ -22,3 +22,23 @@
 7. My batch isn't quenched while it could still survive a cooling failure, unless I ask.
 
 ## Other rules
+- A feed that closes stays closed until the next `FEED`, and keeps the first cause that closed it.
+- Within the margin, the feed is slowed in proportion to the room that's left, to no less than a tenth
+  of the rate that was asked for. If a second of that would pass the limit, it closes.
+- A `FEED` that's refused leaves the earlier rate in force.
+- A cooling failure closes the feed, since the forecast counts only what's already in the vessel.
+  Setting the jacket to a temperature restores the cooling.
+- The model steps one second at a time: feed, mixing, reaction, the jacket, and then the controller.
+- Feed lands as a layer, which can't react until it's mixed in. So feeding faster than the stirrer
+  mixes leaves a layer too. With the stirrer stopped, 1/120 of what's mixed separates each second.
+- The controller can't see a layer. After a second without stirring, it takes all that's unreacted to
+  be one, until the stirrer has run long enough to mix that much in.
+- With the stirrer stopped, the reaction has 10% of its speed and the jacket 20% of its effect. Both
+  rise evenly to 100% at full speed.
+- The reaction is of first order, and rounds up to a whole milligram each second.
+- The heat capacity is constant, the feed and the stirrer bring no heat of their own, the jacket takes
+  its temperature at once, and no heat escapes except through it.
+- A quench is instant and doesn't cool the batch. The vessel can still be stirred, cooled and run.
+- Request words may be in either case, but names and recipe keys are lower-case. Blank lines are skipped.
+- The server holds 10,000 vessels. A line may have 1,024 bytes and take 30 s to arrive, and a
+  connection that's silent for 30 minutes is closed.
