@@ -83,11 +83,14 @@ fn effectiveness(unstirred: Speed, speed: Speed) -> Speed {
 // The reaction is of first order. Floats only choose how many whole milligrams react, so they can't
 // spoil a total. Rounding up lets the last of them react.
 fn amount_reacting(recipe: Recipe, mixed: Mass, temperature: Int, speed: Speed) -> Mass {
-  claim result <= mixed
+  claim min(mixed, 1) <= result <= mixed
 
   doublings = F64(temperature - half_life_temperature) / F64(recipe.doubling)
   stirring = F64(effectiveness(unstirred_reaction, speed)) / 100.0
   half_lives = doublings.exp2() * stirring / F64(recipe.half_life)
   share = 1.0 - (-half_lives).exp2()
-  (F64(mixed) * share).ceil().to_int(0, mixed) else panic("a share is from 0 to 1")
+  amount = (F64(mixed) * share).ceil().to_int(0, mixed) else panic("a share is from 0 to 1")
+
+  // In a very cold batch, the share is too small for a float to tell it from 0.
+  max(amount, min(mixed, 1))
 }

@@ -14,6 +14,11 @@ expect grams_left(33_000, 100, 900) == 500
 expect grams_left(57_000, 100, 225) == 250
 expect grams_left(57_000, 0, 1_125) == 500
 
+test "even the slowest reaction rounds up to a milligram" {
+  slowest = Recipe { ..recipe.standard, half_life: 1_000_000_000, doubling: 1_000 }
+  expect amount_reacting(slowest, each(1, 100_000), -50_000, each(0, 100)) == 1
+}
+
 test "any recipe reacts at any temperature" (
   recipe: Recipe,
   mixed: Mass,
