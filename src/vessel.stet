@@ -12,6 +12,10 @@ const settling_parts = 120
 const unstirred_reaction = 10
 const unstirred_cooling = 20
 
+// An effect is in hundredths of a percent, so that every step of the stirrer adds the same amount.
+const full_effect = 10_000
+type Effect = Int where 0 <= it <= full_effect
+
 pub type Vessel {
   pub readonly layer: Mass = 0,  // unmixed, and so unable to react
   pub readonly mixed: Mass = 0,
@@ -68,16 +72,28 @@ pub fn Vessel.cool(edit self, recipe: Recipe, speed: Speed, jacket: Temperature)
 
   // Rounding toward zero keeps the batch from passing the jacket's temperature.
   difference = (@heat - recipe.capacity * jacket) / recipe.capacity
-  conductance = (recipe.cooling * effectiveness(unstirred_cooling, speed)).ceil_div(100)
-  prove 0 <= conductance <= recipe.capacity  // So a second closes at most the whole difference.
-  removed = difference * conductance
+  flow = jacket_flow(recipe, speed, difference.abs())
+  removed = if difference < 0 { -flow } else { flow }
   @heat -= removed
   removed
 }
 
-// A percentage that rises evenly with the stirrer's speed, from `unstirred` to 100.
-fn effectiveness(unstirred: Speed, speed: Speed) -> Speed {
-  unstirred + (100 - unstirred) * speed / 100
+// The mJ that cross the jacket in a second, rounded up, when it's `gap` m°C from the batch.
+fn jacket_flow(recipe: Recipe, speed: Speed, gap: Size) -> Int {
+  // That's 20% of the full flow with the stirrer stopped, and 0.8% more for each percent of speed.
+  claim result == (gap * recipe.cooling * (200 + 8 * speed)).ceil_div(1_000)
+
+  // A second closes at most the whole gap.
+  claim 0 <= result <= gap * recipe.capacity
+
+  (gap * recipe.cooling * effectiveness(unstirred_cooling, speed)).ceil_div(full_effect)
+}
+
+// This rises evenly with the stirrer's speed, from `unstirred` percent to the full effect.
+fn effectiveness(unstirred: Speed, speed: Speed) -> Effect {
+  claim result == unstirred * (100 - speed) + 100 * speed
+
+  100 * unstirred + (100 - unstirred) * speed
 }
 
 // The reaction is of first order. Floats only choose how many whole milligrams react, so they can't
@@ -86,7 +102,7 @@ fn amount_reacting(recipe: Recipe, mixed: Mass, temperature: Int, speed: Speed) 
   claim min(mixed, 1) <= result <= mixed
 
   doublings = F64(temperature - half_life_temperature) / F64(recipe.doubling)
-  stirring = F64(effectiveness(unstirred_reaction, speed)) / 100.0
+  stirring = F64(effectiveness(unstirred_reaction, speed)) / F64(full_effect)
   half_lives = doublings.exp2() * stirring / F64(recipe.half_life)
   share = 1.0 - (-half_lives).exp2()
   amount = (F64(mixed) * share).ceil().to_int(0, mixed) else panic("a share is from 0 to 1")

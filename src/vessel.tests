@@ -19,6 +19,25 @@ test "even the slowest reaction rounds up to a milligram" {
   expect amount_reacting(slowest, each(1, 100_000), -50_000, each(0, 100)) == 1
 }
 
+// Compares a second's reaction with the law of a first-order reaction, worked out another way.
+fn expect_first_order(recipe: Recipe, mixed: Mass, temperature: Temperature, speed: Speed) {
+  ln_2 = F64(2).ln()
+  warmth = (ln_2 * (F64(temperature) - 25_000.0) / F64(recipe.doubling)).exp()
+  rate = ln_2 / F64(recipe.half_life) * warmth * (0.1 + 0.009 * F64(speed))
+  exact = -F64(mixed) * (-rate).expm1()
+
+  // It rounds up to a milligram. Floats can be off by far less than the microgram allowed here.
+  expect -0.001 < F64(amount_reacting(recipe, mixed, temperature, speed)) - exact < 1.001
+}
+
+test "the reaction's speed rises evenly with every step of the stirrer" {
+  for speed in 0..=100 {
+    for temperature in [-20_000, 25_000, 61_500, 130_000] {
+      expect_first_order(recipe.standard, units.max_mass, temperature, speed)
+    }
+  }
+}
+
 test "any recipe reacts at any temperature" (
   recipe: Recipe,
   mixed: Mass,
@@ -26,6 +45,7 @@ test "any recipe reacts at any temperature" (
   speed: Speed,
 ) {
   expect amount_reacting(recipe, mixed, temperature, speed) <= mixed
+  expect_first_order(recipe, mixed, temperature, speed)
 }
 
 test "without cooling, 2 kg of the standard ingredient warm the batch by 10 degrees" {
@@ -46,6 +66,15 @@ test "the jacket cools or warms by the difference, and less without stirring" {
   var vessel = Vessel(recipe.standard)
   expect vessel.cool(recipe.standard, speed, jacket) == removed
   expect vessel.heat == 400_000 * 60_000 - removed
+}
+
+test "the jacket's effect rises evenly with every step of the stirrer, however weak it is" {
+  (cooling, unstirred, step) = each((1_500, 3_000_000, 120_000), (1, 2_000, 80))
+  for speed in 0..=100 {
+    var vessel = Vessel(recipe.standard)
+    removed = vessel.cool(Recipe { ..recipe.standard, cooling }, speed, 50_000)
+    expect removed == unstirred + step * speed
+  }
 }
 
 test "a layer doesn't react, mixes in by the stirrer's speed, and forms again when that stops" {
