@@ -1,7 +1,7 @@
 // What the controller works out from its instruments: the feed meter, the jacket's heat meter and
 // the thermometer. It can't see inside the vessel, and knows nothing of how fast the reaction goes.
 import server/store
-import ./recipe { PositiveMass, Recipe }
+import ./recipe { Degrees, PositiveMass, Recipe }
 import ./units { Energy, Mass, Speed }
 
 // The feed never slows to less than one part in this many. If even that builds up, it's stopped.
@@ -74,6 +74,14 @@ pub fn Controller.must_quench(self, recipe: Recipe) -> Bool {
 }
 
 // Within the margin, the feed slows in proportion to the room that's left below the limit.
+fn slowed_rate(rate: PositiveMass, room: Int, margin: Degrees) -> PositiveMass {
+  // It's the least that's both in proportion and a tenth of the rate, and never more than the rate.
+  claim result <= rate and 10 * result >= rate and result * margin >= rate * min(room, margin)
+  claim 10 * (result - 1) < rate or (result - 1) * margin < rate * room
+
+  max((rate * room.clamp(0, margin)).ceil_div(margin), rate.ceil_div(slowest_parts))
+}
+
 pub fn Controller.pace(self, recipe: Recipe, rate: PositiveMass) -> Pace {
   spec wanted = min(rate, recipe.charge - @fed)
   claim match result {
@@ -86,9 +94,16 @@ pub fn Controller.pace(self, recipe: Recipe, rate: PositiveMass) -> Pace {
     (result is :slowed(_)) == (@forecast(recipe) > recipe.limit - recipe.margin)
   }
 
+  // It gives just the slowed rate, and stops only if even that would pass the limit.
+  spec allowed =
+    min(slowed_rate(rate, recipe.limit - @forecast(recipe), recipe.margin), recipe.charge - @fed)
+  claim match result {
+    :full(dose) | :slowed(dose) => dose == allowed
+    :stopped => @would_pass_limit(recipe, allowed)
+  }
+
   room = recipe.limit - @forecast(recipe)
-  share = room.clamp(recipe.margin / slowest_parts, recipe.margin)
-  dose = min((rate * share).ceil_div(recipe.margin), recipe.charge - @fed)
+  dose = min(slowed_rate(rate, room, recipe.margin), recipe.charge - @fed)
 
   after_dose = Controller { ..self, fed: @fed + dose }
   if after_dose.forecast(recipe) > recipe.limit { return :stopped }

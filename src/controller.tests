@@ -24,3 +24,8 @@ expect pace_after(7_999_000, 10_000) == :slowed(1_000)
 expect pace_after(7_999_001, 10_000) == :stopped
 expect pace_after(0, 8_000_000) == :full(8_000_000)
 expect pace_after(0, 8_000_001) == :stopped
+
+test "the feed slows to no less than a tenth, even if the margin doesn't divide by ten" {
+  nearly_hot = Recipe { ..recipe.standard, start: 99_950, margin: 1_009 }
+  expect Controller {}.pace(nearly_hot, 10_000) == :slowed(1_000)
+}
