@@ -76,7 +76,27 @@ pub type Batch {
     if @time == old @time or old @feed is not :open(_) { @controller.fed == old @controller.fed }
   }
 
+  // Unless it's asked for, a quench comes only as time passes, to a batch that couldn't survive.
+  claim every method except [quench] {
+    if @controller.quenched_at != old @controller.quenched_at {
+      @time > old @time and @needed_its_quench()
+    }
+  }
+
+  // A quench is final.
+  claim every method {
+    if old @controller.quenched_at is not none {
+      @controller.quenched_at == old @controller.quenched_at
+        and @vessel.quenched == old @vessel.quenched
+    }
+  }
+
 pub Batch is store.Row
+
+// Whether what was quenched would have taken the batch past its limit, had it reacted uncooled.
+pub spec fn Batch.needed_its_quench(self) -> Bool {
+  @vessel.heat + @vessel.quenched * @recipe.heat > @recipe.capacity * @recipe.limit
+}
 
 pub fn Batch.new(recipe: Recipe) -> Batch {
   Batch { recipe, jacket: recipe.start, vessel: Vessel(recipe), controller: Controller() }
@@ -196,7 +216,33 @@ pub fn Batch.run(edit self, seconds: Size) {
       and @controller.quenched_at == old @controller.quenched_at
   }
 
-  for _ in 0..seconds { @tick() }
+  // A run does nothing but its seconds, so what's claimed of one second holds of each of them.
+  claim self == after_seconds(old self, seconds)
+
+  for done in 0..seconds {
+    invariant self == after_seconds(old self, done)
+
+    // After a quench, the jacket that brought it about can only warm the batch further.
+    invariant if @controller.quenched_at != old @controller.quenched_at {
+      done > 0 and @needed_its_quench() and @is_below_jacket()
+    }
+
+    @tick()
+  }
+}
+
+spec fn Batch.is_below_jacket(self) -> Bool {
+  @jacket is some(jacket) and @vessel.heat <= @recipe.capacity * jacket
+}
+
+pub spec fn after_seconds(batch: Batch, seconds: Int) -> Batch {
+  if seconds <= 0 { batch } else { after_a_second(after_seconds(batch, seconds - 1)) }
+}
+
+fn after_a_second(batch: Batch) -> Batch {
+  var next = copy batch
+  next.tick()
+  next
 }
 
 fn Batch.tick(edit self) {
@@ -207,8 +253,7 @@ fn Batch.tick(edit self) {
 
   // The controller quenches only a batch that the jacket has just warmed too far to survive.
   claim if @controller.quenched_at != old @controller.quenched_at {
-    @controller.removed < old @controller.removed
-      and @vessel.heat + @vessel.quenched * @recipe.heat > @recipe.capacity * @recipe.limit
+    @controller.removed < old @controller.removed and @needed_its_quench()
   }
 
   dose = @next_dose()

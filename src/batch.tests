@@ -162,3 +162,20 @@ test "a batch that's fed right up to its limit survives a cooling failure withou
   expect not batch.controller.is_quenched()
   expect batch.temperature() == 99_999  // The jacket removed a few joules in the first second.
 }
+
+test "no command but a quench ends a batch whose feed is slowed" {
+  var batch = feeding(cold, 50_000)
+  batch.run(380)
+  expect batch.pace() is :slowed(_)
+
+  vessel = batch.vessel
+  match each(0..5) {
+    0 => batch.close_feed()
+    1 => batch.open_feed(1)
+    2 => batch.set_stirrer(0)
+    3 => batch.set_jacket(100_000)
+    else => batch.lose_cooling()
+  }
+
+  expect not batch.controller.is_quenched() and batch.vessel == vessel
+}
