@@ -26,6 +26,11 @@ fn Feed.shut(edit self, cause: Cause, time: Size) {
   if self is :open(_) { self = :closed(cause, time) }
 }
 
+// Whether this is `earlier` after it was closed for `cause` at `time`, if it was still open.
+pub spec fn Feed.is_shut_from(self, earlier: Feed, cause: Cause, time: Size) -> Bool {
+  if earlier is :open(_) { self == :closed(cause, time) } else { self == earlier }
+}
+
 pub type Batch {
   pub readonly recipe: Recipe,
   pub readonly time: Size = 0,  // simulated seconds
@@ -74,6 +79,19 @@ pub type Batch {
   }
   claim every method {
     if @time == old @time or old @feed is not :open(_) { @controller.fed == old @controller.fed }
+  }
+
+  // Nothing else opens the feed or changes its rate, and a closed one keeps its cause and time.
+  claim every method except [open_feed] {
+    @feed == old @feed or (old @feed is :open(_) and @feed is :closed(_, _))
+  }
+
+  // Each setting changes only by its own command, and the contents only with time or a quench.
+  claim every method except [set_stirrer] { @stirrer == old @stirrer }
+  claim every method except [set_jacket, lose_cooling] { @jacket == old @jacket }
+  claim every method except [run, tick] { @time == old @time }
+  claim every method except [run, tick, quench] {
+    @vessel == old @vessel and @controller == old @controller
   }
 
   // Unless it's asked for, a quench comes only as time passes, to a batch that couldn't survive.
@@ -132,7 +150,12 @@ pub fn Batch.forecast(self) -> Int {
 }
 
 // The ingredient that's still to be fed.
-pub fn Batch.stock(self) -> Int { @recipe.charge - @controller.fed }
+pub fn Batch.stock(self) -> Int {
+  claim result + @vessel.layer + @vessel.mixed + @vessel.reacted + @vessel.quenched
+    == @recipe.charge
+
+  @recipe.charge - @controller.fed
+}
 
 pub fn Batch.pace(self) -> Pace {
   :open(rate) = @feed else return :stopped
@@ -141,6 +164,13 @@ pub fn Batch.pace(self) -> Pace {
 
 // The mg that will be fed in the next second.
 pub fn Batch.next_dose(self) -> Mass {
+  // It's what the controller allows of the rate that was asked for.
+  claim if @feed is :open(rate) and @controller.pace(@recipe, rate) is :full(dose) | :slowed(dose) {
+    result == dose
+  } else {
+    result == 0
+  }
+
   match @pace() {
     :full(dose) | :slowed(dose) => dose
     :stopped => 0
@@ -161,6 +191,18 @@ pub fn Batch.open_feed(edit self, rate: PositiveMass) {
       and (not is_ready or @controller.would_pass_limit(@recipe, min(rate, @stock())))
   }
 
+  // The reason that's given is true.
+  claim if fails reason {
+    match reason {
+      :quenched => @controller.quenched_at is not none
+      :complete => @controller.fed == @recipe.charge
+      :stirrer => @stirrer == 0
+      :cooling => @jacket is none
+      :limit => is_ready and @controller.pace(@recipe, rate) is :stopped
+      else => false
+    }
+  }
+
   if @controller.is_quenched() { fail Refusal.quenched }
   if @stock() == 0 { fail Refusal.complete }
   if @stirrer == 0 { fail Refusal.stirrer }
@@ -169,11 +211,16 @@ pub fn Batch.open_feed(edit self, rate: PositiveMass) {
   @feed = :open(rate)
 }
 
-pub fn Batch.close_feed(edit self) { @feed.shut(:command, @time) }
+pub fn Batch.close_feed(edit self) {
+  claim @feed.is_shut_from(old @feed, :command, @time)
+
+  @feed.shut(:command, @time)
+}
 
 pub fn Batch.set_stirrer(edit self, speed: Speed) {
   claim fails == (old @controller.possible_layer > 0 and speed > old @stirrer and speed > 30)
-  claim if succeeds { @stirrer == speed } else { self == old self }
+  claim if succeeds { @stirrer == speed } else { fails :layer and self == old self }
+  claim if speed == 0 { @feed.is_shut_from(old @feed, :stirrer, @time) } else { @feed == old @feed }
 
   if @controller.possible_layer > 0 and speed > max(@stirrer, gentle_speed) { fail Refusal.layer }
   if speed == 0 { @feed.shut(:stirrer, @time) }
@@ -181,18 +228,30 @@ pub fn Batch.set_stirrer(edit self, speed: Speed) {
 }
 
 pub fn Batch.set_jacket(edit self, temperature: Temperature) {
+  claim fails == (temperature > @recipe.limit)
+  claim if succeeds { @jacket == temperature } else { fails :hot and self == old self }
+  claim @feed == old @feed
+
   if temperature > @recipe.limit { fail Refusal.hot }
   @jacket = temperature
 }
 
 // The forecast counts only what's in the vessel, so it comes true only if the feed stops too.
 pub fn Batch.lose_cooling(edit self) {
+  claim @jacket is none and @feed.is_shut_from(old @feed, :cooling, @time)
+
   @feed.shut(:cooling, @time)
   @jacket = none
 }
 
 // This ends the batch, though it can still be stirred and cooled. A second quench does nothing.
 pub fn Batch.quench(edit self) {
+  claim @controller.quenched_at == some(old @controller.quenched_at else @time)
+  claim @feed.is_shut_from(old @feed, :quench, @time)
+
+  // It's instant, so nothing reacts and no heat is removed.
+  claim @vessel.reacted == old @vessel.reacted and @vessel.heat == old @vessel.heat
+
   if not @controller.is_quenched() {
     quench_parts(edit @feed, edit @vessel, edit @controller, @time)
   }
@@ -254,6 +313,19 @@ fn Batch.tick(edit self) {
   // The controller quenches only a batch that the jacket has just warmed too far to survive.
   claim if @controller.quenched_at != old @controller.quenched_at {
     @controller.removed < old @controller.removed and @needed_its_quench()
+  }
+
+  // An open feed closes just when it can't go on, and for the true cause.
+  claim if old @feed is :open(rate) {
+    if @controller.quenched_at is not none {
+      @feed == :closed(:quench, @time) and @controller.quenched_at == @time
+    } else if @controller.fed == @recipe.charge {
+      @feed == :closed(:complete, @time)
+    } else if @controller.pace(@recipe, rate) is :stopped {
+      @feed == :closed(:limit, @time)
+    } else {
+      @feed == :open(rate)
+    }
   }
 
   dose = @next_dose()

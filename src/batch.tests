@@ -179,3 +179,18 @@ test "no command but a quench ends a batch whose feed is slowed" {
 
   expect not batch.controller.is_quenched() and batch.vessel == vessel
 }
+
+test "restoring the cooling doesn't reopen the feed, and later causes don't replace the first" {
+  var batch = feeding(recipe.standard, 10_000)
+  batch.run(10)
+  batch.lose_cooling()
+  batch.run(10)
+  batch.set_jacket(60_000)
+  batch.run(10)
+  expect (batch.feed, batch.controller.fed) == (:closed(:cooling, 10), 100_000)
+
+  batch.close_feed()
+  batch.set_stirrer(0)
+  batch.quench()
+  expect batch.feed == :closed(:cooling, 10)
+}
