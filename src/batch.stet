@@ -4,7 +4,7 @@ import ./controller { Controller, Pace }
 import ./recipe { PositiveMass, Recipe }
 import ./refusal { Refusal }
 import ./units { Mass, Speed, Temperature }
-import ./vessel { Vessel }
+import ./vessel { Vessel, amount_reacting, heat_removed }
 
 // The fastest that the stirrer may be turned up to over a layer.
 const gentle_speed = 30
@@ -313,6 +313,29 @@ fn Batch.tick(edit self) {
   // The controller quenches only a batch that the jacket has just warmed too far to survive.
   claim if @controller.quenched_at != old @controller.quenched_at {
     @controller.removed < old @controller.removed and @needed_its_quench()
+  }
+
+  // The feed lands, then it's stirred, then what's mixed reacts, and then the jacket acts.
+  spec stirred = (old @vessel).mixed_after_stirring(old @recipe, old @stirrer, added)
+  spec reacting = amount_reacting(old @recipe, stirred, (old self).temperature(), old @stirrer)
+  spec warmed = old @vessel.heat + reacting * (old @recipe).heat
+  claim @vessel.reacted == old @vessel.reacted + reacting
+  claim if @controller.quenched_at is none { @vessel.mixed == stirred - reacting }
+  claim if @jacket is some(jacket) {
+    @vessel.heat == warmed - heat_removed(@recipe, @stirrer, jacket, warmed)
+  } else {
+    @vessel.heat == warmed
+  }
+
+  // The controller takes all that's unreacted in a still batch to be a layer, and lets go of it as
+  // fast as the stirrer mixes.
+  claim if @controller.quenched_at is none and @stirrer == 0 {
+    @controller.possible_layer == (old self).estimate()
+  }
+
+  claim if @controller.quenched_at is none and @stirrer > 0 {
+    @controller.possible_layer
+      == max(old @controller.possible_layer + added - @recipe.mixing_at(@stirrer), 0)
   }
 
   // An open feed closes just when it can't go on, and for the true cause.

@@ -24,7 +24,11 @@ pub data Recipe {
   where start < limit and cooling <= capacity
 
 // How much of an unmixed layer the stirrer takes in each second.
-pub fn Recipe.mixing_at(self, speed: Speed) -> Mass { (@mixing * speed).ceil_div(100) }
+pub fn Recipe.mixing_at(self, speed: Speed) -> Mass {
+  claim 0 <= 100 * result - @mixing * speed < 100  // It's in proportion to the speed, rounded up.
+
+  (@mixing * speed).ceil_div(100)
+}
 
 // A vessel of about 100 liters. Its whole charge, reacting at once, would warm it by 200 degrees.
 pub const standard: Recipe = Recipe {

@@ -43,6 +43,20 @@ pub fn Vessel.quench(edit self) {
   @mixed = 0
 }
 
+// What's mixed once `dose` has landed and the stirrer has had a second at `speed`.
+pub spec fn Vessel.mixed_after_stirring(self, recipe: Recipe, speed: Speed, dose: Mass) -> Int {
+  if speed == 0 { return @mixed - @mixed.ceil_div(120) }
+  @mixed + min(@layer + dose, recipe.mixing_at(speed))
+}
+
+// What the jacket takes in a second from a batch that holds `heat`. That's 20% of the full flow
+// with the stirrer stopped, and 0.8% more for each percent of speed.
+pub spec fn heat_removed(recipe: Recipe, speed: Speed, jacket: Temperature, heat: Int) -> Int {
+  difference = (heat - recipe.capacity * jacket) / recipe.capacity
+  flow = (difference.abs() * recipe.cooling * (200 + 8 * speed)).ceil_div(1_000)
+  if difference < 0 { -flow } else { flow }
+}
+
 // This and the next two methods each simulate one second.
 pub fn Vessel.stir(edit self, recipe: Recipe, speed: Speed) {
   if speed == 0 {
@@ -69,6 +83,7 @@ pub fn Vessel.cool(edit self, recipe: Recipe, speed: Speed, jacket: Temperature)
   spec level = recipe.capacity * jacket
   claim min(old @heat, level) <= @heat <= max(old @heat, level)
   claim result == old @heat - @heat
+  claim result == heat_removed(recipe, speed, jacket, old @heat)
 
   // Rounding toward zero keeps the batch from passing the jacket's temperature.
   difference = (@heat - recipe.capacity * jacket) / recipe.capacity
@@ -80,11 +95,8 @@ pub fn Vessel.cool(edit self, recipe: Recipe, speed: Speed, jacket: Temperature)
 
 // The mJ that cross the jacket in a second, rounded up, when it's `gap` m°C from the batch.
 fn jacket_flow(recipe: Recipe, speed: Speed, gap: Size) -> Int {
-  // That's 20% of the full flow with the stirrer stopped, and 0.8% more for each percent of speed.
   claim result == (gap * recipe.cooling * (200 + 8 * speed)).ceil_div(1_000)
-
-  // A second closes at most the whole gap.
-  claim 0 <= result <= gap * recipe.capacity
+  claim 0 <= result <= gap * recipe.capacity  // So a second closes at most the whole gap.
 
   (gap * recipe.cooling * effectiveness(unstirred_cooling, speed)).ceil_div(full_effect)
 }
@@ -98,7 +110,7 @@ fn effectiveness(unstirred: Speed, speed: Speed) -> Effect {
 
 // The reaction is of first order. Floats only choose how many whole milligrams react, so they can't
 // spoil a total. Rounding up lets the last of them react.
-fn amount_reacting(recipe: Recipe, mixed: Mass, temperature: Int, speed: Speed) -> Mass {
+pub fn amount_reacting(recipe: Recipe, mixed: Mass, temperature: Int, speed: Speed) -> Mass {
   claim min(mixed, 1) <= result <= mixed
 
   doublings = F64(temperature - half_life_temperature) / F64(recipe.doubling)
