@@ -3,7 +3,7 @@ import server/store
 import ./controller { Controller, Pace }
 import ./recipe { PositiveMass, Recipe }
 import ./refusal { Refusal }
-import ./units { Mass, Speed, Temperature }
+import ./units { Mass, Speed, Temperature, max_mass, min_temperature }
 import ./vessel { Vessel, amount_reacting, heat_removed }
 
 // The fastest that the stirrer may be turned up to over a layer.
@@ -58,13 +58,16 @@ pub type Batch {
     <= @recipe.capacity * @recipe.limit
   claim if @jacket is some(jacket) { jacket <= @recipe.limit }
 
+  // Nor is it ever colder than the coldest jacket.
+  claim @vessel.heat >= @recipe.capacity * min_temperature
+
   // The feed is open only while the stirrer turns, the cooling works and the batch is live.
   claim if @feed is :open(_) {
     @stirrer > 0 and @jacket is not none and @controller.quenched_at is none
   }
 
   // The controller never overlooks a layer, and the stirrer is never turned up past 30% over one.
-  claim @vessel.layer <= @controller.possible_layer
+  claim @vessel.layer <= @controller.possible_layer <= @controller.fed
   claim every method {
     if old @vessel.layer > 0 and @stirrer > old @stirrer { @stirrer <= 30 }
   }
@@ -259,6 +262,8 @@ pub fn Batch.quench(edit self) {
 
 // This takes a batch's parts, since `tick` calls it on one that doesn't meet its claims yet.
 fn quench_parts(edit feed: Feed, edit vessel: Vessel, edit controller: Controller, time: Size) {
+  proved require vessel.total() <= max_mass
+
   feed.shut(:quench, time)
   vessel.quench()
   controller.record_quench(time)

@@ -2,7 +2,7 @@
 // the thermometer. It can't see inside the vessel, and knows nothing of how fast the reaction goes.
 import server/store
 import ./recipe { Degrees, PositiveMass, Recipe }
-import ./units { Energy, Mass, Speed }
+import ./units { Energy, Mass, Speed, Temperature, max_energy, max_mass }
 
 // The feed never slows to less than one part in this many. If even that builds up, it's stopped.
 const slowest_parts = 10
@@ -22,12 +22,21 @@ pub Controller is store.Row
 pub fn Controller.new() -> Controller { Controller {} }
 
 pub fn Controller.record_feed(edit self, dose: Mass) {
+  proved require @possible_layer <= @fed <= max_mass - dose
+
   @fed += dose
   @possible_layer += dose
 }
 
 // Nothing shows how fast a still batch separates, so all that's unreacted is taken to have.
-pub fn Controller.record_stirring(edit self, recipe: Recipe, speed: Speed, temperature: Int) {
+pub fn Controller.record_stirring(
+  edit self,
+  recipe: Recipe,
+  speed: Speed,
+  temperature: Temperature,
+) {
+  proved require @unremoved_heat(recipe) >= recipe.capacity * (temperature - recipe.start)
+
   @possible_layer = if speed == 0 {
     @unreacted(recipe, temperature)
   } else {
@@ -35,7 +44,11 @@ pub fn Controller.record_stirring(edit self, recipe: Recipe, speed: Speed, tempe
   }
 }
 
-pub fn Controller.record_cooling(edit self, removed: Energy) { @removed += removed }
+pub fn Controller.record_cooling(edit self, removed: Energy) {
+  proved require (@removed + removed).abs() <= max_energy
+
+  @removed += removed
+}
 
 pub fn Controller.record_quench(edit self, time: Size) {
   @quenched_at = time
@@ -54,7 +67,7 @@ pub spec fn Controller.would_pass_limit(self, recipe: Recipe, extra: Int) -> Boo
 }
 
 // Estimates the mg that haven't reacted. The thermometer rounds down, so any error is upward.
-pub fn Controller.unreacted(self, recipe: Recipe, temperature: Int) -> Int {
+pub fn Controller.unreacted(self, recipe: Recipe, temperature: Temperature) -> Int {
   if @is_quenched() { return 0 }
   warming = recipe.capacity * (temperature - recipe.start)
   min((@unremoved_heat(recipe) - warming).ceil_div(recipe.heat), @fed)
@@ -83,6 +96,8 @@ fn slowed_rate(rate: PositiveMass, room: Int, margin: Degrees) -> PositiveMass {
 }
 
 pub fn Controller.pace(self, recipe: Recipe, rate: PositiveMass) -> Pace {
+  proved require @fed <= recipe.charge
+
   spec wanted = min(rate, recipe.charge - @fed)
   claim match result {
     :full(dose) => dose == wanted and not @would_pass_limit(recipe, dose)

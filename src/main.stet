@@ -1,6 +1,8 @@
 // reactor --listen HOST:PORT [--data DIR]
 //
 // Simulates cooled, stirred vessels, which clients command over TCP. README.md has the protocol.
+must only panic explicitly
+
 import cli
 import net
 import system

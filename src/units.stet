@@ -10,7 +10,8 @@ pub type Temperature = Int where min_temperature <= it <= max_temperature  // mÂ
 pub type Speed = Int where 0 <= it <= 100  // percent of the stirrer's full speed
 
 // In mJ. The range has room for the largest recipe's heat.
-pub type Energy = Int where -1_000_000_000_000_000 <= it <= 1_000_000_000_000_000
+pub const max_energy = 1_000_000_000_000_000
+pub type Energy = Int where -max_energy <= it <= max_energy
 
 // The protocol's grams and degrees have three places.
 type Thousandths = Decimal(3)

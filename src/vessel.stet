@@ -1,7 +1,7 @@
 // What really happens inside the vessel. Nothing here knows about the limit.
 import server/store
 import ./recipe { Recipe }
-import ./units { Energy, Mass, Speed, Temperature }
+import ./units { Energy, Mass, Speed, Temperature, max_mass, max_temperature, min_temperature }
 
 const half_life_temperature = 25_000
 
@@ -30,14 +30,27 @@ pub fn Vessel.new(recipe: Recipe) -> Vessel { Vessel { heat: recipe.capacity * r
 
 pub fn Vessel.unreacted(self) -> Int { @layer + @mixed }
 
+pub spec fn Vessel.total(self) -> Int { @layer + @mixed + @reacted + @quenched }
+
 // In m°C, rounded down, as a thermometer shows it.
 pub fn Vessel.temperature(self, recipe: Recipe) -> Int { @heat.floor_div(recipe.capacity) }
 
+// Whether the thermometer is within its range.
+spec fn Vessel.has_temperature(self, recipe: Recipe) -> Bool {
+  recipe.capacity * min_temperature <= @heat <= recipe.capacity * max_temperature
+}
+
 // Feed lands on top of the batch.
-pub fn Vessel.pour(edit self, dose: Mass) { @layer += dose }
+pub fn Vessel.pour(edit self, dose: Mass) {
+  proved require @total() + dose <= max_mass
+
+  @layer += dose
+}
 
 // An inhibitor destroys all that hasn't reacted, at once and with no heat.
 pub fn Vessel.quench(edit self) {
+  proved require @total() <= max_mass
+
   @quenched += @unreacted()
   @layer = 0
   @mixed = 0
@@ -59,6 +72,8 @@ pub spec fn heat_removed(recipe: Recipe, speed: Speed, jacket: Temperature, heat
 
 // This and the next two methods each simulate one second.
 pub fn Vessel.stir(edit self, recipe: Recipe, speed: Speed) {
+  proved require @total() <= max_mass
+
   if speed == 0 {
     settled = @mixed.ceil_div(settling_parts)
     @mixed -= settled
@@ -71,6 +86,8 @@ pub fn Vessel.stir(edit self, recipe: Recipe, speed: Speed) {
 }
 
 pub fn Vessel.react(edit self, recipe: Recipe, speed: Speed) {
+  proved require @total() <= max_mass and @has_temperature(recipe)
+
   amount = amount_reacting(recipe, @mixed, @temperature(recipe), speed)
   @mixed -= amount
   @reacted += amount
@@ -79,6 +96,8 @@ pub fn Vessel.react(edit self, recipe: Recipe, speed: Speed) {
 
 // Returns the heat that the jacket removed, which is negative if it warmed the batch.
 pub fn Vessel.cool(edit self, recipe: Recipe, speed: Speed, jacket: Temperature) -> Energy {
+  proved require @has_temperature(recipe)
+
   // The batch moves toward the jacket's temperature, and never past it.
   spec level = recipe.capacity * jacket
   claim min(old @heat, level) <= @heat <= max(old @heat, level)
@@ -95,6 +114,7 @@ pub fn Vessel.cool(edit self, recipe: Recipe, speed: Speed, jacket: Temperature)
 
 // The mJ that cross the jacket in a second, rounded up, when it's `gap` m°C from the batch.
 fn jacket_flow(recipe: Recipe, speed: Speed, gap: Size) -> Int {
+  proved require gap <= max_temperature - min_temperature
   claim result == (gap * recipe.cooling * (200 + 8 * speed)).ceil_div(1_000)
   claim 0 <= result <= gap * recipe.capacity  // So a second closes at most the whole gap.
 
@@ -110,7 +130,12 @@ fn effectiveness(unstirred: Speed, speed: Speed) -> Effect {
 
 // The reaction is of first order. Floats only choose how many whole milligrams react, so they can't
 // spoil a total. Rounding up lets the last of them react.
-pub fn amount_reacting(recipe: Recipe, mixed: Mass, temperature: Int, speed: Speed) -> Mass {
+pub fn amount_reacting(
+  recipe: Recipe,
+  mixed: Mass,
+  temperature: Temperature,
+  speed: Speed,
+) -> Mass {
   claim min(mixed, 1) <= result <= mixed
 
   doublings = F64(temperature - half_life_temperature) / F64(recipe.doubling)
