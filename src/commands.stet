@@ -1,5 +1,5 @@
 // What a client can tell a vessel to do.
-import ./batch { Batch }
+import ./batch { Batch, after_seconds }
 import ./recipe { PositiveMass }
 import ./refusal { Refusal }
 import ./units { Speed, Temperature }
@@ -17,7 +17,69 @@ pub type Command =
   | run_for(RunLength)
   | run_to(Size)
 
+// Whether `after` shows that the command was obeyed, and that no other setting was touched.
+pub spec fn is_carried_out(command: Command, before: Batch, after: Batch) -> Bool {
+  has_stirrer = after.stirrer == before.stirrer
+  has_jacket = after.jacket == before.jacket
+  has_contents = after.time == before.time
+    and after.vessel == before.vessel
+    and after.controller == before.controller
+
+  match command {
+    :open_feed(rate) => after.feed == :open(rate) and has_stirrer and has_jacket and has_contents
+    :close_feed => after.feed.is_shut_from(before.feed, :command, before.time)
+      and has_stirrer
+      and has_jacket
+      and has_contents
+    :stir(speed) => after.stirrer == speed
+      and (speed == 0 or after.feed == before.feed)
+      and has_jacket
+      and has_contents
+    :jacket(temperature) =>
+      after.jacket == temperature and after.feed == before.feed and has_stirrer and has_contents
+    :lose_cooling => after.jacket is none and has_stirrer and has_contents
+    :quench => after.controller.quenched_at is not none
+      and after.time == before.time
+      and has_stirrer
+      and has_jacket
+    :run_for(seconds) => after == after_seconds(before, seconds)
+    :run_to(time) => after.time == time and after == after_seconds(before, time - before.time)
+  }
+}
+
+// Nothing else is refused, so the commands that make a batch safer always work.
+pub spec fn must_refuse(batch: Batch, command: Command) -> Bool {
+  match command {
+    :open_feed(rate) => batch.controller.quenched_at is not none
+      or batch.controller.fed == batch.recipe.charge
+      or batch.stirrer == 0
+      or batch.jacket is none
+      or batch.controller.pace(batch.recipe, rate) is :stopped
+    :stir(speed) => batch.controller.possible_layer > 0 and speed > max(batch.stirrer, 30)
+    :jacket(temperature) => temperature > batch.recipe.limit
+    :run_to(time) => not (0 <= time - batch.time <= 86_400)
+    :close_feed | :lose_cooling | :quench | :run_for(_) => false
+  }
+}
+
 pub fn apply(edit batch: Batch, command: Command) fails Refusal {
+  claim if succeeds { is_carried_out(command, old batch, batch) } else { batch == old batch }
+  claim fails == must_refuse(old batch, command)
+
+  // The next claims are about harm, and cover any command that's added later.
+  // A batch isn't quenched while it could survive, unless that was the command.
+  claim if command is not :quench
+      and batch.controller.quenched_at != old batch.controller.quenched_at {
+    batch.time > old batch.time and batch.needed_its_quench()
+  }
+
+  // A closed feed stays closed, and adds nothing, until the command to open it.
+  claim if command is not :open_feed(_) and old batch.feed is :closed(_, _) {
+    batch.feed == old batch.feed and batch.controller.fed == old batch.controller.fed
+  }
+
+  claim if old batch.vessel.layer > 0 { batch.stirrer <= max(old batch.stirrer, 30) }
+
   match command {
     :open_feed(rate) => batch.open_feed(rate)
     :close_feed => batch.close_feed()
