@@ -2,7 +2,7 @@
 import server/saved_state
 import server/store
 import ./batch { Batch }
-import ./commands { Command }
+import ./commands { Command, is_carried_out, must_refuse }
 import ./recipe { Recipe }
 import ./refusal { Refusal }
 
@@ -18,13 +18,39 @@ pub State is store.Tables
 pub const database = saved_state.Database<State>.new()
 
 pub State is saved_state.Stored {
-  fn rules(_before: State, _after: State, edit _tx: saved_state.Tx) {}
+  fn rules(before: State, after: State, edit tx: saved_state.Tx) {
+    // A batch's own claims can't stop another batch, or an older copy, from being saved over it.
+    keeps_history = after.batches.all_changes(before.batches, (_, earlier, later) => {
+      if earlier is some(was) and later is some(now) { carries_on(was, now) } else { true }
+    })
+
+    kept_history = tx.keeps_rule("a vessel's history is never undone", keeps_history)
+    proved require kept_history
+  }
 }
 
-pub fn State.batch(self, name: Name) -> Batch { @batches.get(name) else fail Refusal.missing }
+fn carries_on(was: Batch, now: Batch) -> Bool {
+  now.recipe == was.recipe
+    and now.time >= was.time
+    and now.controller.fed >= was.controller.fed
+    and now.vessel.reacted >= was.vessel.reacted
+    and now.vessel.quenched >= was.vessel.quenched
+    and (was.controller.quenched_at is none
+      or now.controller.quenched_at == was.controller.quenched_at)
+}
+
+pub fn State.batch(self, name: Name) -> Batch {
+  claim if succeeds { @batches.row(name) == result } else { @batches.row(name) is none }
+
+  @batches.get(name) else fail Refusal.missing
+}
 
 // This and `apply` return the batch as they leave it.
 pub fn State.add(edit self, name: Name, recipe: Recipe) -> Batch {
+  claim fails == ((old @batches).row(name) is not none or (old @batches).size() >= 10_000)
+  claim if succeeds { result == Batch(recipe) and @batches.row(name) == result }
+  claim @batches.differs_only_at(old @batches, name)
+
   if @batches.has(name) { fail Refusal.exists }
   if @batches.size() >= max_vessels { fail Refusal.full }
   @batches.insert(name, Batch(recipe))
@@ -32,12 +58,28 @@ pub fn State.add(edit self, name: Name, recipe: Recipe) -> Batch {
 }
 
 pub fn State.apply(edit self, name: Name, command: Command) -> Batch {
-  edit batch = @batches.get_to_edit(name) else fail Refusal.missing
+  // What's saved, and returned, is the named vessel after that command. No other is touched.
+  claim if (old @batches).row(name) is some(was) {
+    fails == must_refuse(was, command)
+      and if succeeds {
+        is_carried_out(command, was, result) and @batches.row(name) == result
+      }
+  } else {
+    fails :missing
+  }
+
+  claim @batches.differs_only_at(old @batches, name)
+
+  var batch = @batch(name)
   commands.apply(edit batch, command)
+  @batches.put(name, batch)
   batch
 }
 
 pub fn State.remove(edit self, name: Name) {
+  claim fails == ((old @batches).row(name) is none)
+  claim @batches.row(name) is none and @batches.differs_only_at(old @batches, name)
+
   if not @batches.has(name) { fail Refusal.missing }
   @batches.remove(name)
 }
