@@ -9,8 +9,17 @@ import system
 import tasks
 import server/listener
 import server/saved_state
-import ./state { database }
+import ./batch { Batch }
+import ./commands
+import ./state { State, database }
 import ./talk
+
+// A vessel is changed only by a client's request, and only through the functions whose claims say
+// what each request may do.
+claim never uses saved_state.Database.change except [talk.respond]
+claim never uses commands.apply except [State.apply]
+claim never uses Batch.quench except [commands.apply]
+claim never uses Batch.open_feed except [commands.apply]
 
 data Options is cli.Cli {
   listen: net.Address,  // where clients connect

@@ -4,10 +4,11 @@ import error
 import net
 import server/listener
 import server/rules
+import server/saved_state
 import ./protocol { Request }
 import ./refusal { Refusal }
 import ./report
-import ./state { database }
+import ./state { State, database }
 
 const max_line_size = 1_024
 
@@ -43,6 +44,17 @@ pub fn handle_connection(edit connection: listener.Connection) {
 fn refusal_line(reason: Refusal) -> Text { "ERR {reason.name} {reason.explanation}" }
 
 fn respond(request: Request) -> Text {
+  // The only change that's made is the one that was asked for, and it's made once.
+  claim before State.add(_, name, recipe) { request == :new(name, recipe) }
+  claim before State.apply(_, name, command) { request == :command(name, command) }
+  claim before State.remove(_, name) { request == :drop(name) }
+  claim saved_state.Database.change.calls.size <= 1
+
+  // A change is confirmed only once the store has saved it.
+  claim if succeeds and request is :new(_, _) | :command(_, _) | :drop(_) {
+    saved_state.Database.change returned _
+  }
+
   match request {
     :new(name, recipe) => {
       batch = database.change(rules.no_caller(), (state, _) => state.add(name, recipe))
