@@ -21,5 +21,56 @@ expect parse(each("FEED a", "RUN a 60", "RUN a BY 60", "STATUS a b")) fails :arg
 expect parse("FEED a {each("-1", "0.0001", "nan", "99999999999999999999")}") fails :bad
 expect parse(each("STIR a 101", "JACKET a -50.001", "RUN a FOR 86401", "RUN a TO -1")) fails :bad
 
+expect parse([0xff, ' ', 'a']) fails :unknown
+expect parse(" ") fails :unknown
+
+// Only request words may be in either case.
+expect parse("Quench a") == :command("a", :quench)
+expect parse("STATUS A") fails :bad
+expect parse("NEW a HEAT=1") fails :args
+
+expect parse("DROP {"a".repeat(32)}") == :drop("a".repeat(32))
+expect parse("DROP a-z_09") == :drop("a-z_09")
+expect parse("DROP {"a".repeat(33)}") fails :bad
+
+test "every command is read as it was written" (command: Command) {
+  line = match command {
+    :open_feed(rate) => "FEED a {rate / 1_000}.{(rate % 1_000).zero_pad(3)}"
+    :close_feed => "FEED a 0.000"
+    :stir(speed) => "STIR a {speed}"
+    :jacket(temperature) => "JACKET a {(F64(temperature) / 1_000.0).to_fixed(3)}"
+    :lose_cooling => "JACKET a OFF"
+    :quench => "QUENCH a"
+    :run_for(seconds) => "RUN a FOR {seconds}"
+    :run_to(time) => "RUN a TO {time}"
+  }
+
+  expect parse(line) == :command("a", command)
+}
+
+test "a recipe's defaults are those in README.md" {
+  expect parse("NEW a") == parse(
+    "NEW a charge=40000 heat=2000 half_life=1800 doubling=8 capacity=400000 cooling=1500 "
+      + "mixing=100 start=60 limit=100 margin=10"
+  )
+}
+
+test "a recipe's ranges are those in README.md" {
+  (key, too_low, lowest, highest, too_high) = each(
+    ("charge", "0", "0.001", "10000000", "10000000.001"),
+    ("heat", "0", "1", "20000", "20001"),
+    ("half_life", "0", "1", "1000000000", "1000000001"),
+    ("doubling", "0.999", "1", "100", "100.001"),
+    ("cooling=1 capacity", "0", "1", "100000000", "100000001"),
+    ("capacity=100000000 cooling", "0", "1", "100000000", "100000001"),
+    ("mixing", "0", "0.001", "10000000", "10000000.001"),
+    ("limit=400 start", "-50.001", "-50", "399.999", "400.001"),
+    ("start=-50 limit", "-50.001", "-49.999", "400", "400.001"),
+    ("margin", "0.999", "1", "100", "100.001"),
+  )
+  for value in [lowest, highest] { expect parse("NEW a {key}={value}") succeeds }
+  for value in [too_low, too_high] { expect parse("NEW a {key}={value}") fails :bad }
+}
+
 expect usage().starts_with("NEW name [key=value ...]; FEED name grams-per-second; ")
 expect usage().ends_with("; DROP name; LIST; HELP")

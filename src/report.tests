@@ -3,3 +3,56 @@ import ./protocol
 test "a recipe that's shown can be given to NEW" (recipe: Recipe) {
   expect protocol.parse("NEW a {recipe_line(recipe)}") == :new("a", recipe)
 }
+
+// Shows a number of thousandths, without the helper that the replies use.
+fn decimal(amount: Int) -> Text {
+  "{if amount < 0 { "-" } else { "" }}{amount.abs() / 1_000}.{(amount.abs() % 1_000).zero_pad(3)}"
+}
+
+fn expect_true_report(batch: Batch) {
+  vessel = batch.vessel
+  controller = batch.controller
+  feed = match (batch.feed, batch.pace()) {
+    (:closed(cause, at), _) => "closed cause={cause.name} since={at}"
+    (_, :full(dose)) => "open rate={decimal(dose)}"
+    (_, :slowed(dose)) => "slowed rate={decimal(dose)}"
+    (_, :stopped) => panic("an open feed has a dose")
+  }
+
+  expect status_line(batch)
+    == [
+      "time={batch.time}",
+      "temp={decimal(batch.temperature())}",
+      "forecast={decimal(batch.forecast())}",
+      "limit={decimal(batch.recipe.limit)}",
+      "unreacted={decimal(batch.estimate())}",
+      "possible_layer={decimal(controller.possible_layer)}",
+      "fed={decimal(controller.fed)}",
+      "stock={decimal(batch.recipe.charge - controller.fed)}",
+      "removed={decimal(controller.removed)}",
+      "stirrer={batch.stirrer}",
+      if batch.jacket is some(jacket) { "jacket={decimal(jacket)}" } else { "jacket=off" },
+      if controller.quenched_at is some(at) { "quenched_at={at}" } else { "quenched_at=none" },
+      "feed={feed}",
+    ].join(" ")
+  expect inside_line(batch)
+    == "layer={decimal(vessel.layer)} mixed={decimal(vessel.mixed)} "
+      + "reacted={decimal(vessel.reacted)} quenched={decimal(vessel.quenched)}"
+}
+
+// The fields come to differ from one another, so that none can stand in for another unnoticed.
+test "each field of a reply has the value that it names" {
+  var batch = Batch(Recipe { ..recipe.standard, start: each(-300, 60_000), limit: 95_000 })
+  batch.set_jacket(each(-5_000, 70_000))
+  batch.set_stirrer(each(10, 100))
+  batch.open_feed(50_001)
+  for step in 0..50 {
+    expect_true_report(batch)
+    match step {
+      40 => batch.set_stirrer(0)
+      43 => batch.lose_cooling()
+      46 => batch.quench()
+      else => batch.run(13)
+    }
+  }
+}
