@@ -1,6 +1,9 @@
 // These tests run the real main on a simulated network, disk and clock.
 import tasks
 import server/scenarios { kill, power_loss, send_sigterm, set_disk_fault, start, wait, write_bytes }
+import ./protocol
+import ./refusal { Refusal }
+import ./report
 
 with scenarios
 
@@ -198,6 +201,117 @@ test "whatever fails, a run is saved whole or not at all, and repeating it feeds
     expect status == after or (status == before and not reply.starts_with("OK"))
     expect send("reader", "RUN a TO 60") == after
     expect field(after, "fed") == "60.060"
+  })
+}
+
+// Everything that a client can learn about vessel `a`.
+fn snapshot(connection: Str) -> List<Text> {
+  ["LIST", "STATUS a", "INSIDE a", "RECIPE a"].map(request => send(connection, request))
+}
+
+fn start_feeding() {
+  _ = send_all("writer", ["NEW a", "STIR a 100", "FEED a 50", "RUN a FOR 9"])
+}
+
+test "whatever fails, any other change is saved whole or not at all, and is if it was confirmed" {
+  request = each("FEED a 0", "STIR a 0", "JACKET a OFF", "QUENCH a", "DROP a", "NEW b")
+  with_server(() => {
+    // A rehearsal shows what the request does when nothing fails.
+    start_feeding()
+    before = snapshot("writer")
+    _ = send_all("writer", [request])
+    after = snapshot("writer")
+    expect after != before
+    _ = ["DROP a", "DROP b"].map(drop => send("writer", drop))
+
+    start_feeding()
+    reply = simulate(() => send("writer", request))
+    power_loss()
+    start([])
+    seen = snapshot("reader")
+    expect seen == after or (seen == before and not reply.starts_with("OK"))
+  })
+}
+
+type Order =
+  | new
+  | drop
+  | status
+  | inside
+  | feed(u16)
+  | stir(u8)
+  | jacket(i8)
+  | off
+  | quench
+  | run(u8)
+
+type Action = ask(is_first: Bool, order: Order) | lose_power
+type Actions = List<Action> where it.size <= 24
+
+fn request_for(name: Str, order: Order) -> Text {
+  match order {
+    :new => "NEW {name} start=0"
+    :drop => "DROP {name}"
+    :status => "STATUS {name}"
+    :inside => "INSIDE {name}"
+    :feed(rate) => "FEED {name} {rate}"
+    :stir(speed) => "STIR {name} {speed % 101}"
+    :jacket(degrees) => "JACKET {name} {max(degrees, -50)}"
+    :off => "JACKET {name} OFF"
+    :quench => "QUENCH {name}"
+    :run(seconds) => "RUN {name} FOR {seconds}"
+  }
+}
+
+// What a server with no store and no network would put after "OK".
+fn plain_reply(edit batches: Map<Text, Batch>, request: protocol.Request) -> Text fails Refusal {
+  match request {
+    :new(name, recipe) => {
+      if batches.has(name) { fail Refusal.exists }
+      batches[name] = Batch(recipe)
+      " {report.status_line(batches[name])}"
+    }
+    :command(name, command) => {
+      edit batch = batches.get(name) else fail Refusal.missing
+      commands.apply(edit batch, command)
+      " {report.status_line(batch)}"
+    }
+    :status(name) => " {report.status_line(batches.get(name) else fail Refusal.missing)}"
+    :inside(name) => " {report.inside_line(batches.get(name) else fail Refusal.missing)}"
+    :drop(name) => {
+      _ = batches.swap_remove(name) else fail Refusal.missing
+      ""
+    }
+    :recipe(_) | :list | :help => panic("no order asks for this")
+  }
+}
+
+test "through any requests and power failures, the server agrees with a plain map" (
+  actions: Actions,
+) {
+  with_server(() => {
+    var batches = Map<Text, Batch>(), restarts = 0
+    loading: List<Action> =
+      [Order.new, :stir(100), :feed(200), :run(95)].map(order => Action.ask(true, order))
+    for action in loading + actions {
+      if action is :ask(is_first, order) {
+        line = request_for(if is_first { "a" } else { "b" }, order)
+        request = protocol.parse(line)
+        expected = ("OK{plain_reply(edit batches, request)}") catch e {
+          "ERR {e.name} {e.explanation}"
+        }
+
+        expect send("client-{restarts}", line) == expected
+      } else {
+        power_loss()
+        start([])
+        restarts += 1
+      }
+
+      for name, batch in batches {
+        expect send("client-{restarts}", "STATUS {name}") == "OK {report.status_line(batch)}"
+      }
+    }
   })
 }
 
