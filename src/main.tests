@@ -101,6 +101,60 @@ test "a line that's too long is refused" {
   })
 }
 
+test "a line may have 1,024 bytes, with either ending" {
+  with_server(() => {
+    expect send("client", "LIST{" ".repeat(1_020)}{each("", "\r")}") == "OK"
+  })
+}
+
+test "a line that's cut off by a dropped connection doesn't run" {
+  with_server(() => {
+    before = send_all("owner", ["NEW a", "STIR a 100"])
+    _ = write_bytes("dropped", "FEED a 10", 1s)  // The client meant 10.5, or 100.
+    scenarios.close("dropped")
+    wait(1s)
+    expect send("owner", "STATUS a") == before
+  })
+}
+
+test "a line may take 30 s to arrive, and no longer" {
+  with_server(() => {
+    _ = write_bytes("slow", "NEW ", 29s)
+    expect send("slow", "a").starts_with("OK")
+
+    _ = write_bytes("slow", "NEW ", 20s)
+    expect write_bytes("slow", "b", 11s).is_closed()
+    expect send("other", "LIST") == "OK a"
+  })
+}
+
+test "a connection may be silent for 30 minutes, and no longer" {
+  with_server(() => {
+    expect send("quiet", "LIST") == "OK"
+    wait(29m + 50s)
+    expect not write_bytes("quiet", "", 1s).is_closed()
+    expect write_bytes("quiet", "", 20s).is_closed()
+  })
+}
+
+test "README.md's example runs as it's shown" {
+  with_server(() => {
+    _ = send_all("client", ["NEW a start=5", "STIR a 100", "FEED a 20"])
+    slowed = send("client", "RUN a TO 900")
+    expect slowed.starts_with("OK time=900 temp=6.227 forecast=92.841 ")
+    expect slowed.ends_with(" feed=slowed rate=14.318")
+
+    stopped = send("client", "RUN a TO 1500")
+    expect stopped.starts_with("OK time=1500 temp=6.869 forecast=99.783 limit=100.000 ")
+    expect field(stopped, "unreacted") == "18582.709"
+    expect stopped.ends_with(" feed=closed cause=limit since=1470")
+    expect send("client", "FEED a 500").starts_with("ERR limit")
+
+    failed = send_all("client", ["JACKET a OFF", "RUN a FOR 3600"])
+    expect failed.starts_with("OK time=5100 temp=99.782 forecast=99.783 ")
+  })
+}
+
 test "a client sees a cold batch's feed slow and stop, and is refused more" {
   with_server(() => {
     slowed = send_all("client", ["NEW a start=0", "STIR a 100", "FEED a 50", "RUN a FOR 380"])
