@@ -36,9 +36,12 @@
 - With the stirrer stopped, the reaction has 10% of its speed and the jacket 20% of its effect. Both
   rise evenly to 100% at full speed.
 - The reaction is of first order, and rounds up to a whole milligram each second.
+- The stirrer mixes in proportion to its speed. What mixes or separates in a second rounds up to a
+  milligram, and what crosses the jacket to a millijoule, from a difference in whole 0.001 °C.
 - The heat capacity is constant, the feed and the stirrer bring no heat of their own, the jacket takes
   its temperature at once, and no heat escapes except through it.
 - A quench is instant and doesn't cool the batch. The vessel can still be stirred, cooled and run.
 - Request words may be in either case, but names and recipe keys are lower-case. Blank lines are skipped.
+- A line that's cut off by a dropped connection doesn't run.
 - The server holds 10,000 vessels. A line may have 1,024 bytes and take 30 s to arrive, and a
   connection that's silent for 30 minutes is closed.

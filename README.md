@@ -75,23 +75,47 @@ connection after `ERR down`, `ERR unknown`, `ERR long` and `ERR busy`.
 | `margin` | 10 | 1 to 100 | degrees below the limit at which the feed starts to slow |
 
 ## What's proved, and what's tested
-These are proved of src/batch.stet, for every recipe and any sequence of commands:
+These are proved of a batch, for every recipe and any sequence of commands:
 - No feed goes in that would take the forecast past the limit. A request for feed is refused on
   account of the limit only if a second of it would.
+- Within the margin, the feed slows in proportion to the room that's left, to no less than a tenth,
+  though the last of the charge may be less.
 - The batch never passes its limit, and wouldn't if all that's really unreacted reacted with no cooling.
 - The estimate is never below what's really unreacted, and is over by at most 1 mg plus what would warm
   the batch by 0.001 °C. The forecast is that worst temperature, or 0.001 °C more.
-- The feed is closed whenever the stirrer is stopped, the cooling is off or the batch is quenched, and
-  a closed feed adds nothing.
-- The stirrer is never turned up past 30% over a layer.
+- The feed is closed whenever the stirrer is stopped, the cooling is off or the batch is quenched. A
+  closed feed adds nothing, and stays closed, with its first cause, until the next `FEED`. An open one
+  closes only for the cause that it then shows.
+- The stirrer is never turned up past 30% over a layer. The possible layer that holds it back shrinks
+  as fast as the stirrer mixes.
 - What was fed equals layer + mixed + reacted + quenched, to the milligram, and never exceeds the charge.
-- The controller quenches only in a second when the jacket warmed the batch, and only if a cooling
-  failure would then have passed the limit.
+- Only `QUENCH` and `RUN` can quench a batch. A run does so only in a second when the jacket warmed the
+  batch, and only if a cooling failure would then have passed the limit. A quench is final.
+- A command sets what it names, and changes no other setting, except to close the feed. One that's
+  refused changes nothing. `FEED name 0`, `STIR name 0`, `JACKET name OFF`, `QUENCH` and `RUN … FOR`
+  are never refused by a batch, and the others only for the reasons in `must_refuse` (src/commands.stet).
+- A run is just its seconds, one after another. In each, the feed lands, is stirred, reacts and is
+  cooled, in that order. Mixing, settling and the jacket go at the rates in NOTES.md, and the jacket's
+  effect rises evenly with the stirrer's speed.
 
-The rest is only tested: the speeds of reaction, mixing and cooling, how much the feed slows, that the
-controller releases the stirrer once a layer is gone, parsing and replies, clients acting at once, and
-that totals survive restarts, power failures and disk faults. That numbers stay in range is checked at
-run time, where a failure would undo the command, and is tested at the ends of the recipe's ranges.
+These are proved of the server, from a request that has been parsed, and trusting the store's library:
+- `NEW`, `DROP` and each command act on the vessel that they name and no other, with the values that
+  were asked for. None gets `OK` unless the store has reported it saved.
+- Short of dropping a vessel, no change alters its recipe, undoes its quench, or lowers its clock or
+  what was fed, reacted or quenched. That's also checked at each save.
+
+Numbers are proved to stay in range, but for two that are checked at run time, where a failure would
+undo the command: the amount that reacts, which is worked out in floats, and a clock that reaches
+2^56 seconds.
+
+The rest is only tested:
+- How much reacts in a second. It's proved only to be from 1 mg to all that's mixed. Tests compare it
+  with the first-order law, at every speed of the stirrer and for generated recipes.
+- That a line is parsed as it was meant, and that a reply shows the values that were proved.
+- That what was confirmed survives restarts, power failures and disk faults.
+- Clients acting at once, and the limits on lines and silent connections.
+
+`ERR busy` is neither proved nor tested.
 
 ## The code
 In src/, vessel.stet is the physics, controller.stet sees only the instruments, and batch.stet joins
