@@ -99,8 +99,8 @@ These are proved of a batch, for every recipe and any sequence of commands:
   effect rises evenly with the stirrer's speed.
 
 These are proved of the server, from a request that has been parsed, and trusting the store's library:
-- `NEW`, `DROP` and each command act on the vessel that they name and no other, with the values that
-  were asked for. None gets `OK` unless the store has reported it saved.
+- `NEW`, `DROP` and each command can change only the vessel that they name, and only as was asked.
+  None gets `OK` unless the store has reported it saved.
 - Short of dropping a vessel, no change alters its recipe, undoes its quench, or lowers its clock or
   what was fed, reacted or quenched. That's also checked at each save.
 

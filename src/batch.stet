@@ -120,6 +120,12 @@ pub spec fn Batch.needed_its_quench(self) -> Bool {
 }
 
 pub fn Batch.new(recipe: Recipe) -> Batch {
+  claim result.recipe == recipe and result.time == 0 and result.temperature() == recipe.start
+  claim result.feed is :closed(:command, 0)
+    and result.stirrer == 0
+    and result.jacket == recipe.start
+  claim result.controller.fed == 0 and result.controller.quenched_at is none
+
   Batch { recipe, jacket: recipe.start, vessel: Vessel(recipe), controller: Controller() }
 }
 
@@ -365,6 +371,12 @@ fn Batch.tick(edit self) {
   @vessel.react(@recipe, @stirrer)
   if @jacket is some(jacket) {
     @controller.record_cooling(@vessel.cool(@recipe, @stirrer, jacket))
+  }
+
+  // The heat that the controller hasn't seen removed is just what a cooling failure would leave.
+  prove if @controller.quenched_at is none {
+    @controller.fed * @recipe.heat - @controller.removed + @recipe.capacity * @recipe.start
+      == @vessel.heat + (@vessel.layer + @vessel.mixed) * @recipe.heat
   }
 
   @time += 1
