@@ -382,3 +382,18 @@ test "a command that can't be saved isn't seen, and those sent after it don't ru
     expect field(send("reader", "FEED a 0"), "feed") == "closed"
   })
 }
+
+test "of commands that are sent together, each is confirmed without waiting for the next" {
+  with_server(() => {
+    _ = send_all("writer", ["NEW a"])
+    set_disk_fault(:slow(2s))
+    first = write_bytes("writer", "RUN a FOR 1\nRUN a FOR 1\nRUN a FOR 1\n", 3s)
+    expect first.bytes().utf8_lossy().lines().map(reply => field(reply, "time")) == ["1"]
+
+    // So after a failure, only the command that was being saved is in doubt.
+    power_loss()
+    set_disk_fault(:ok)
+    start([])
+    expect field(send("reader", "STATUS a"), "time") is "1" | "2"
+  })
+}
