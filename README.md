@@ -61,6 +61,9 @@ A command is on disk before its `OK`, and a refused one changes nothing. After `
 it may or may not have happened, so use `RUN … TO`, which is safe to repeat. The server closes the
 connection after `ERR down`, `ERR unknown`, `ERR long` and `ERR busy`.
 
+Requests may be sent together, and each gets its reply before the next one runs. So stay to read the
+replies: once one can't be delivered, the rest don't run. Closing just the sending side is fine.
+
 | Recipe key | Default | Range | Meaning |
 |-|-|-|-|
 | `charge` | 40000 | 0.001 to 10^7 | grams of ingredient to feed |

@@ -38,6 +38,7 @@ pub fn handle_connection(edit connection: listener.Connection) {
     }
 
     connection.send("{reply}\n")
+    connection.flush()  // If the next command has already arrived, this mustn't wait for its save.
   }
 }
 

@@ -18,7 +18,8 @@ def start_server():
 
 class Client:
     def __init__(self):
-        self.stream = socket.create_connection(("127.0.0.1", PORT), timeout=60).makefile("rw")
+        self.socket = socket.create_connection(("127.0.0.1", PORT), timeout=60)
+        self.stream = self.socket.makefile("rw")
 
     def send(self, *requests):
         """Sends the requests together, and returns a line of reply for each."""
@@ -49,6 +50,15 @@ def share_one_vessel():
     assert sorted(map(Decimal, totals)) == [Decimal("1.001") * n for n in range(1, 101)]
 
 
+def pipe_in_a_script():
+    """Closes the sending side before it reads, as `nc -N < script` does."""
+    client = Client()
+    client.socket.sendall(b"NEW piped\n" + b"RUN piped FOR 1\n" * 50 + b"DROP piped\n")
+    client.socket.shutdown(socket.SHUT_WR)
+    replies = [reply.split()[:2] for reply in client.stream]
+    assert replies == [["OK", f"time={n}"] for n in range(51)] + [["OK"]], replies
+
+
 def fill_the_server():
     """Adds vessels with the longest names, until there are 10,000."""
     names = [f"{n:032}" for n in range(10_000 - 2)]
@@ -65,6 +75,7 @@ server = start_server()
 try:
     run_the_largest_batch()
     share_one_vessel()
+    pipe_in_a_script()
     fill_the_server()
     before = everything_saved()
     assert len(before[0].split()) == 1 + 10_000
