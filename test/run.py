@@ -3,15 +3,16 @@
 import os
 import socket
 import subprocess
+import time
 from concurrent.futures import ThreadPoolExecutor
 from decimal import Decimal
 
 PORT = int(os.environ["PORT"])
 
 
-def start_server():
+def start_server(**options):
     command = [os.environ["PROGRAM"], "--listen", f"127.0.0.1:{PORT}", "--data", "data"]
-    server = subprocess.Popen(command, stdout=subprocess.PIPE)
+    server = subprocess.Popen(command, stdout=subprocess.PIPE, **options)
     assert server.stdout.readline().startswith(b"listening on")
     return server
 
@@ -67,6 +68,29 @@ def fill_the_server():
     assert Client().send("NEW extra")[0].startswith("ERR full")
 
 
+def list_beside_stalled_clients(names):
+    """Other clients ask for more lists than the server's memory holds, and never read them."""
+    stalled = [Client() for _ in range(70)]
+    for client in stalled:
+        client.socket.sendall(b"LIST\n" * 30)
+
+    # This one may have to wait, or be told to try again, but it isn't just cut off.
+    reader = Client()
+    for _ in range(20):
+        [reply] = reader.send("LIST")
+        if reply.startswith("ERR busy"):
+            reader = Client()
+        else:
+            assert reply == names, reply[:80]
+        time.sleep(0.05)
+
+    for client in stalled:
+        client.stream.close()
+        client.socket.close()
+    time.sleep(1)
+    assert Client().send("LIST") == [names]
+
+
 def everything_saved():
     return Client().send("LIST", "STATUS big", "INSIDE big", "STATUS shared", "INSIDE shared")
 
@@ -87,5 +111,8 @@ try:
 
     server.terminate()
     assert server.wait(10) == 0
+
+    server = start_server(env={**os.environ, "STET_MEMORY": "32M"})
+    list_beside_stalled_clients(before[0])
 finally:
     server.kill()
