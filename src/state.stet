@@ -84,4 +84,6 @@ pub fn State.remove(edit self, name: Name) {
   @batches.remove(name)
 }
 
+pub fn State.size(self) -> Size { @batches.size() }
+
 pub fn State.names(self) -> List<Name> { @batches.all().keys() }

@@ -12,6 +12,9 @@ import ./state { State, database }
 
 const max_line_size = 1_024
 
+// The bytes that it takes to list one name, with the copies that are made on the way.
+const memory_per_name = 200
+
 pub const options: listener.Options = listener.Options {
   idle_timeout: 30m,  // People type these commands, and think between them.
   request_read_timeout: 30s,
@@ -24,7 +27,16 @@ pub fn handle_connection(edit connection: listener.Connection) {
     line = connection.read_line(max_line_size)
     if line.trim().is_empty() { continue }
 
-    reply = respond(protocol.parse(line)) catch e {
+    reply = {
+      request = protocol.parse(line)
+
+      // Every other reply is small. This one has to wait its turn when memory is short.
+      if request is :list {
+        connection.reserve_memory(database.state().size() * memory_per_name)
+      }
+
+      respond(request)
+    } catch e {
       match e {
         // The client may be speaking another protocol, so its later lines mustn't run as commands.
         Refusal(:unknown) => return connection.send("{refusal_line(:unknown)}\n")
@@ -34,6 +46,7 @@ pub fn handle_connection(edit connection: listener.Connection) {
           Log.line("can't save a change: {failure}")
           return connection.send("ERR down the command may or may not have been saved\n")
         }
+        listener.EndReason(reason) => fail reason
       }
     }
 
@@ -79,7 +92,7 @@ fn respond(request: Request) -> Text {
 
 pub fn send_goodbye(socket: net.Conn, reason: listener.EndReason) {
   match reason {
-    :full => _ = Net.write(socket, "ERR busy there are too many connections\n")
+    :full => _ = Net.write(socket, "ERR busy the server is short of connections or memory\n")
     :too_long => _ = Net.write(socket, "ERR long a line may have {max_line_size} bytes\n")
     :draining | :idle | :stopped(_) | :closed | :aborted => {}
   }
