@@ -116,9 +116,7 @@ The rest is only tested:
   with the first-order law, at every speed of the stirrer and for generated recipes.
 - That a line is parsed as it was meant, and that a reply shows the values that were proved.
 - That what was confirmed survives restarts, power failures and disk faults.
-- Clients acting at once, and the limits on lines and silent connections.
-
-`ERR busy` is neither proved nor tested.
+- Clients acting at once, and the limits on lines, connections, silence and memory.
 
 ## The code
 In src/, vessel.stet is the physics, controller.stet sees only the instruments, and batch.stet joins

@@ -397,3 +397,23 @@ test "of commands that are sent together, each is confirmed without waiting for 
     expect field(send("reader", "STATUS a"), "time") is "1" | "2"
   })
 }
+
+test "a client that hasn't sent anything yet may be silent for as long" {
+  with_server(() => {
+    _ = write_bytes("new", "", 1s)
+    wait(29m)
+    expect send("new", "LIST") == "OK"
+  })
+}
+
+// The second RUN TO has nothing of its own to save, but its OK rests on the first one's save.
+test "nobody is shown a run, even by repeating it, until it's on disk" {
+  request = each("RUN a TO 60", "STATUS a")
+  with_server(() => {
+    _ = send_all("writer", ["NEW a", "STIR a 100", "FEED a 10"])
+    set_disk_fault(:slow(5s))
+    _ = write_bytes("writer", "RUN a TO 60\n", 1s)
+    early = write_bytes("other", "{request}\n", 1s).bytes().utf8_lossy()
+    expect field(early, "time") == if request == "STATUS a" { "0" } else { "(no time)" }
+  })
+}

@@ -1,6 +1,7 @@
 #!/usr/bin/env python3
 """Tries the built server on real sockets and a real disk. The runner sets PROGRAM and PORT."""
 import os
+import resource
 import socket
 import subprocess
 import time
@@ -91,6 +92,25 @@ def list_beside_stalled_clients(names):
     assert Client().send("LIST") == [names]
 
 
+def allow_few_files():
+    resource.setrlimit(resource.RLIMIT_NOFILE, (64, 64))
+
+
+def take_every_connection():
+    """The client that doesn't fit is told so, and its command doesn't run."""
+    served = []
+    for _ in range(64):
+        client = Client()
+        [reply] = client.send("RUN shared FOR 1")
+        if not reply.startswith("OK"):
+            break
+        served.append(client)
+
+    assert reply.startswith("ERR busy "), reply
+    assert client.stream.readline() == ""
+    assert {other.ok("STATUS shared")["time"] for other in served} == {str(100 + len(served))}
+
+
 def everything_saved():
     return Client().send("LIST", "STATUS big", "INSIDE big", "STATUS shared", "INSIDE shared")
 
@@ -114,5 +134,10 @@ try:
 
     server = start_server(env={**os.environ, "STET_MEMORY": "32M"})
     list_beside_stalled_clients(before[0])
+
+    server.kill()
+    server.wait()
+    server = start_server(preexec_fn=allow_few_files)
+    take_every_connection()
 finally:
     server.kill()
