@@ -38,6 +38,7 @@ of ingredient while its thermometer hardly moves, and then loses its cooling (`�
 ## The protocol
 A request is one line, and so is its reply: `OK …`, or `ERR word explanation` (src/refusal.stet lists
 the words). Units are grams, °C, joules and seconds, and grams and degrees take up to three decimals.
+They may have an exponent, as in `1e3`, and are never rounded. Other numbers are whole, with no exponent.
 A name is 1 to 32 of `a-z`, `0-9`, `-` and `_`.
 
 | Request | What it does |

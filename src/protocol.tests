@@ -21,6 +21,11 @@ expect parse(each("FEED a", "RUN a 60", "RUN a BY 60", "STATUS a b")) fails :arg
 expect parse("FEED a {each("-1", "0.0001", "nan", "99999999999999999999")}") fails :bad
 expect parse(each("STIR a 101", "JACKET a -50.001", "RUN a FOR 86401", "RUN a TO -1")) fails :bad
 
+// Grams and degrees may have an exponent, but are never rounded. Whole numbers may not.
+expect parse("FEED a {each("1e3", "+1000", "1000.", "1000.0000")}") == parse("FEED a 1000")
+expect parse("JACKET a -25e-3") == :command("a", :jacket(-25))
+expect parse(each("FEED a 1e-4", "FEED a 1e999", "STIR a 1e2", "NEW a heat=2e3")) fails :bad
+
 expect parse([0xff, ' ', 'a']) fails :unknown
 expect parse(" ") fails :unknown
 
