@@ -45,5 +45,5 @@
 - A line that's cut off by a dropped connection doesn't run.
 - The server holds 10,000 vessels. A line may have 1,024 bytes and take 30 s to arrive, and a
   connection that's silent for 30 minutes is closed.
-- When memory is short, a long `LIST` waits its turn, and gets `ERR busy` if that doesn't come. A client
-  that then reads none of its list for 2 s is disconnected.
+- When memory is short, `LIST` waits its turn, and gets `ERR busy` if that doesn't come. A client
+  that then reads none of a long list for 2 s is disconnected.

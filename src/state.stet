@@ -6,7 +6,7 @@ import ./commands { Command, is_carried_out, must_refuse }
 import ./recipe { Recipe }
 import ./refusal { Refusal }
 
-const max_vessels = 10_000
+pub const max_vessels = 10_000
 
 const name_characters = ascii_set("abcdefghijklmnopqrstuvwxyz0123456789-_")
 pub type Name = Text where 1 <= it.size <= 32 and it.bytes.all(byte => name_characters.has(byte))
@@ -83,7 +83,5 @@ pub fn State.remove(edit self, name: Name) {
   if not @batches.has(name) { fail Refusal.missing }
   @batches.remove(name)
 }
-
-pub fn State.size(self) -> Size { @batches.size() }
 
 pub fn State.names(self) -> List<Name> { @batches.all().keys() }

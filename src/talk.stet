@@ -8,12 +8,12 @@ import server/saved_state
 import ./protocol { Request }
 import ./refusal { Refusal }
 import ./report
-import ./state { State, database }
+import ./state { State, database, max_vessels }
 
 const max_line_size = 1_024
 
-// The bytes that it takes to list one name, with the copies that are made on the way.
-const memory_per_name = 200
+// The bytes that the longest list takes, with the copies that are made on the way.
+const list_memory = 200 * max_vessels
 
 pub const options: listener.Options = listener.Options {
   idle_timeout: 30m,  // People type these commands, and think between them.
@@ -31,10 +31,7 @@ pub fn handle_connection(edit connection: listener.Connection) {
       request = protocol.parse(line)
 
       // Every other reply is small. This one has to wait its turn when memory is short.
-      if request is :list {
-        connection.reserve_memory(database.state().size() * memory_per_name)
-      }
-
+      if request is :list { connection.reserve_memory(list_memory) }
       respond(request)
     } catch e {
       match e {
