@@ -1,5 +1,5 @@
 // What a client can tell a vessel to do.
-import ./batch { Batch, after_seconds }
+import ./batch { Batch, Cause, after_seconds }
 import ./recipe { PositiveMass }
 import ./refusal { Refusal }
 import ./units { Speed, Temperature }
@@ -27,24 +27,32 @@ pub spec fn is_carried_out(command: Command, before: Batch, after: Batch) -> Boo
 
   match command {
     :open_feed(rate) => after.feed == :open(rate) and has_stirrer and has_jacket and has_contents
-    :close_feed => after.feed.is_shut_from(before.feed, :command, before.time)
-      and has_stirrer
-      and has_jacket
-      and has_contents
+    :close_feed =>
+      closes_feed(:command, before, after) and has_stirrer and has_jacket and has_contents
     :stir(speed) => after.stirrer == speed
-      and (speed == 0 or after.feed == before.feed)
+      and (if speed == 0 {
+        closes_feed(:stirrer, before, after)
+      } else {
+        after.feed == before.feed
+      })
       and has_jacket
       and has_contents
     :jacket(temperature) =>
       after.jacket == temperature and after.feed == before.feed and has_stirrer and has_contents
-    :lose_cooling => after.jacket is none and has_stirrer and has_contents
+    :lose_cooling =>
+      after.jacket is none and closes_feed(:cooling, before, after) and has_stirrer and has_contents
     :quench => after.controller.quenched_at is not none
+      and closes_feed(:quench, before, after)
       and after.time == before.time
       and has_stirrer
       and has_jacket
     :run_for(seconds) => after == after_seconds(before, seconds)
     :run_to(time) => after.time == time and after == after_seconds(before, time - before.time)
   }
+}
+
+spec fn closes_feed(cause: Cause, before: Batch, after: Batch) -> Bool {
+  after.feed.is_shut_from(before.feed, cause, before.time)
 }
 
 // Nothing else is refused, so the commands that make a batch safer always work.

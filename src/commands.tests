@@ -109,3 +109,18 @@ test "the rules hold at the ends of every range" {
     :wait(30),
   ])
 }
+
+test "a command that closes the feed is shown as the cause" {
+  (command, cause) = each(
+    (Command.close_feed, Cause.command),
+    (Command.stir(0), Cause.stirrer),
+    (Command.lose_cooling, Cause.cooling),
+    (Command.quench, Cause.quench),
+  )
+  var batch = Batch(recipe.standard)
+  for step in [Command.stir(100), :open_feed(10_000), :run_for(7), command] {
+    apply(edit batch, step)
+  }
+
+  expect batch.feed == :closed(cause, 7)
+}
