@@ -6,7 +6,10 @@ import ./commands { Command, is_carried_out, must_refuse }
 import ./recipe { Recipe }
 import ./refusal { Refusal }
 
-pub const max_vessels = 10_000
+const max_vessels = 10_000
+
+// The bytes that it takes to reply with every name, counting the copies that are made on the way.
+pub const list_memory = 200 * max_vessels
 
 const name_characters = ascii_set("abcdefghijklmnopqrstuvwxyz0123456789-_")
 pub type Name = Text where 1 <= it.size <= 32 and it.bytes.all(byte => name_characters.has(byte))

@@ -8,12 +8,9 @@ import server/saved_state
 import ./protocol { Request }
 import ./refusal { Refusal }
 import ./report
-import ./state { State, database, max_vessels }
+import ./state { State, database, list_memory }
 
 const max_line_size = 1_024
-
-// The bytes that the longest list takes, with the copies that are made on the way.
-const list_memory = 200 * max_vessels
 
 pub const options: listener.Options = listener.Options {
   idle_timeout: 30m,  // People type these commands, and think between them.
