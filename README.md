@@ -103,8 +103,8 @@ These are proved of a batch, for every recipe and any sequence of commands:
   effect rises evenly with the stirrer's speed.
 
 These are proved of the server, from a request that has been parsed, and trusting the store's library:
-- `NEW`, `DROP` and each command can change only the vessel that they name, and only as was asked.
-  None gets `OK` unless the store has reported it saved.
+- `NEW`, `DROP` and each command are carried out once, as was asked, on the vessel that they name and
+  no other. None counts as done unless the store has reported it saved.
 - Short of dropping a vessel, no change alters its recipe, undoes its quench, or lowers its clock or
   what was fed, reacted or quenched. That's also checked at each save.
 
@@ -115,7 +115,10 @@ undo the command: the amount that reacts, which is worked out in floats, and a c
 The rest is only tested:
 - How much reacts in a second. It's proved only to be from 1 mg to all that's mixed. Tests compare it
   with the first-order law, at every speed of the stirrer and for generated recipes.
-- That a line is parsed as it was meant, and that a reply shows the values that were proved.
+- That a line is parsed as it was meant, that a reply shows the values that were proved, and that a
+  request that wasn't done gets `ERR`.
+- That a request makes no further edit beside its own. The proofs would allow one through a new method
+  of `State`, if it kept each vessel's history.
 - That what was confirmed survives restarts, power failures and disk faults.
 - Clients acting at once, and the limits on lines, connections, silence and memory.
 

@@ -21,6 +21,10 @@ claim never uses commands.apply except [State.apply]
 claim never uses Batch.quench except [commands.apply]
 claim never uses Batch.open_feed except [commands.apply]
 
+// These would let a change succeed without being saved.
+claim never uses saved_state.Tx.rollback
+claim never uses saved_state.Tx.dry_run
+
 data Options is cli.Cli {
   listen: net.Address,  // where clients connect
   data: cli.File?,      // the folder that holds the vessels (data by default)

@@ -63,20 +63,36 @@ fn respond(request: Request) -> Text {
     saved_state.Database.change returned _
   }
 
+  // The store may run a change again, so each says for itself that it does its job just once.
   match request {
     :new(name, recipe) => {
-      batch = database.change(rules.no_caller(), (state, _) => state.add(name, recipe))
+      batch = database.change(rules.no_caller(), (state, _) => {
+        claim State.add.calls.size == 1 and if succeeds { State.add returned _ }
+
+        state.add(name, recipe)
+      })
+
       "OK {report.status_line(batch)}"
     }
     :command(name, command) => {
-      batch = database.change(rules.no_caller(), (state, _) => state.apply(name, command))
+      batch = database.change(rules.no_caller(), (state, _) => {
+        claim State.apply.calls.size == 1 and if succeeds { State.apply returned _ }
+
+        state.apply(name, command)
+      })
+
       "OK {report.status_line(batch)}"
     }
     :status(name) => "OK {report.status_line(database.state().batch(name))}"
     :inside(name) => "OK {report.inside_line(database.state().batch(name))}"
     :recipe(name) => "OK {report.recipe_line(database.state().batch(name).recipe)}"
     :drop(name) => {
-      database.change(rules.no_caller(), (state, _) => state.remove(name))
+      database.change(rules.no_caller(), (state, _) => {
+        claim State.remove.calls.size == 1 and if succeeds { State.remove returned _ }
+
+        state.remove(name)
+      })
+
       "OK"
     }
     :list => "OK{database.state().names().map(name => " {name}").join("")}"
