@@ -8,9 +8,10 @@
 - **Can the instruments be wrong?** Here they can't, apart from rounding, and the controller knows the
   recipe's true heats. So the estimate is much better than a real plant's would be.
 - **What's short of "full speed"?** Here it's 30%, so that 99% is no way around the rule.
-- **May the controller let go of a layer once the ingredient has reacted?** Here stirring doesn't, until
-  it has had time to mix all of it in. With slow mixing, `possible_layer` can outlast `unreacted`, so full speed is refused for longer
-  than it need be. The alternative is to cap it at `unreacted` each second, which is as safe.
+- **May the controller let go of a layer once the ingredient has reacted?** Here it waits until the
+  stirrer has had time to mix all of it in. With slow mixing, `possible_layer` can outlast
+  `unreacted`, so full speed is refused for longer than it need be. The alternative is to cap it at
+  `unreacted` each second, which is as safe.
 - **Should the feed close while the jacket warms the batch?** Here it doesn't, so the controller can
   feed a batch up to its limit and then have to quench it. The alternative is to count the warming
   that's still to come, which would refuse feed that the spec's rule allows.

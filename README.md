@@ -103,8 +103,8 @@ These are proved of a batch, for every recipe and any sequence of commands:
   effect rises evenly with the stirrer's speed.
 
 These are proved of the server, from a request that has been parsed, and trusting the store's library:
-- `NEW`, `DROP` and each command are carried out once, as was asked, on the vessel that they name and
-  no other. None counts as done unless the store has reported it saved.
+- `NEW`, `DROP` and each command are carried out once, as was asked, on the vessel that they name.
+  None counts as done unless the store has reported it saved.
 - Short of dropping a vessel, no change alters its recipe, undoes its quench, or lowers its clock or
   what was fed, reacted or quenched. That's also checked at each save.
 
