@@ -1,21 +1,9 @@
 # Notes
 
 ## Open questions about the spec
-- **How does time pass?** The spec doesn't say. Here a vessel's clock moves only on `RUN`, so an
-  experiment repeats exactly, and every vessel is paused between commands and while the server is down.
-- **When is a batch quenched?** The spec says only "accordingly". Here it's as soon as the batch could
-  no longer survive a cooling failure. Feed can't bring that about, but a jacket that warms the batch can.
-- **Can the instruments be wrong?** Here they can't, apart from rounding, and the controller knows the
-  recipe's true heats. So the estimate is much better than a real plant's would be.
-- **What's short of "full speed"?** Here it's 30%, so that 99% is no way around the rule.
-- **May the controller let go of a layer once the ingredient has reacted?** Here it waits until the
-  stirrer has had time to mix all of it in. With slow mixing, `possible_layer` can outlast
-  `unreacted`, so full speed is refused for longer than it need be. The alternative is to cap it at
-  `unreacted` each second, which is as safe.
-- **Should the feed close while the jacket warms the batch?** Here it doesn't, so the controller can
-  feed a batch up to its limit and then have to quench it. The alternative is to count the warming
-  that's still to come, which would refuse feed that the spec's rule allows.
-- **Who may command a vessel?** The spec names no accounts, so anyone who can connect may.
+- **Is a run refused when its `UNTIL` is already met?** Here it is, if it would be without `UNTIL`: a
+  `RUN … TO` a second that's past, or more than a day ahead, gets its `ERR` and not the status. The
+  ticket's "otherwise" could also mean that such a run is never refused. No time passes either way.
 
 ## Rules that must always hold
 1. Feed is refused whenever the estimated temperature after a cooling failure would pass the limit.
@@ -27,11 +15,35 @@
 6. Ingredient totals stay exact through every pause and restart: each milligram that I fed is
    unreacted, reacted or quenched, and a command that was confirmed is never lost.
 7. My batch isn't quenched while it could still survive a cooling failure, unless I ask.
+8. With `AUTO` on, my batch is never quenched unless I ask, and its forecast still never passes the limit.
+9. The controller never makes the feed wait, or holds the jacket back, more than the limit requires.
+10. The summary never shows less than a status did in the time that it covers.
 
 ## Other rules
+- A vessel's clock moves only on `RUN`, so every vessel is paused between commands and while the
+  server is down. A run gives the same batch and summary however it's split up.
+- With `AUTO` off, a batch is quenched as soon as its forecast passes the limit. Feed can't bring that
+  about, but a jacket that warms the batch can.
+- The instruments are exact, apart from rounding, and the controller knows the recipe's true heats.
+- Over a possible layer, the stirrer can be turned up to 30% at most.
+- A jacket that warms the batch doesn't itself close the feed.
+- There's no sign-in, so anyone who can connect may command any vessel.
 - A feed that closes stays closed until the next `FEED`, and keeps the first cause that closed it.
 - Within the margin, the feed is slowed in proportion to the room that's left, to no less than a tenth
-  of the rate that was asked for. If a second of that would pass the limit, it closes.
+  of the rate that was asked for. If a second of that would pass the limit, it closes, or with
+  `AUTO` on, it waits.
+- A waiting feed adds nothing, keeps its rate, and goes on in the first second whose slowed dose fits.
+  Whatever closes an open feed closes a waiting one, with that cause.
+- `AUTO name OFF` closes a waiting feed at once, with `cause=limit`. `AUTO name ON` reopens nothing.
+- With `AUTO` on, the jacket gives no more heat than keeps the forecast within the limit, to the
+  millijoule, once the second's feed is in. Cooling is never held back, nor is a quenched batch's jacket.
+- `UNTIL` stops a run at the first second when the feed is closed and the estimate is at most that many
+  grams. A waiting feed isn't closed.
+- A summary's maximums are of what `STATUS` would have shown, each with the first second that showed
+  it. So they keep the readings from just before a `QUENCH`, but not a forecast that the controller
+  quenched within its second.
+- A vessel that was saved before there were summaries opens with `AUTO` off, and its summary begins at
+  the time and readings that it had.
 - A `FEED` that's refused leaves the earlier rate in force.
 - A cooling failure closes the feed, since the forecast counts only what's already in the vessel.
   Setting the jacket to a temperature restores the cooling.
@@ -39,7 +51,8 @@
 - Feed lands as a layer, which can't react until it's mixed in. So feeding faster than the stirrer
   mixes leaves a layer too. With the stirrer stopped, 1/120 of what's mixed separates each second.
 - The controller can't see a layer. After a second without stirring, it takes all that's unreacted to
-  be one, until the stirrer has run long enough to mix that much in.
+  be one, until the stirrer has run long enough to mix that much in. That isn't capped at the
+  estimate, so `possible_layer` can outlast `unreacted`.
 - With the stirrer stopped, the reaction has 10% of its speed and the jacket 20% of its effect. Both
   rise evenly to 100% at full speed.
 - The reaction is of first order, and rounds up to a whole milligram each second.
