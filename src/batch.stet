@@ -277,8 +277,28 @@ fn quench_parts(edit feed: Feed, edit vessel: Vessel, edit controller: Controlle
 
 // ## Time
 
-pub fn Batch.run(edit self, seconds: Size) {
-  claim @time == old @time + seconds
+// Whether a run that's to go on until only `until` mg are unreacted has got there.
+pub fn Batch.is_finished(self, until: Mass?) -> Bool {
+  until is some(most) and @feed is :closed(_, _) and @estimate() <= most
+}
+
+// Whether `after` is `before` once it has run for `seconds`, or up to the first second at which it
+// was finished. A run does nothing but its seconds, so what's claimed of one holds of each of them.
+pub spec fn is_run(before: Batch, after: Batch, seconds: Int, until: Mass?) -> Bool {
+  passed = after.time - before.time
+  0 <= passed <= seconds
+    and after == after_seconds(before, passed)
+    and (passed == seconds or after.is_finished(until))
+    and every earlier in 0..passed { not after_seconds(before, earlier).is_finished(until) }
+}
+
+pub fn Batch.run(edit self, seconds: Size, until: Mass? = none) {
+  claim is_run(old self, self, seconds, until)
+
+  // It's never cut short unless that was asked for, nor with feed to come or too much unreacted.
+  claim if @time != old @time + seconds {
+    until is some(most) and @feed is :closed(_, _) and @vessel.layer + @vessel.mixed <= most
+  }
 
   // With no cooling, a batch stays on course for what was forecast, and isn't quenched.
   claim if old @jacket is none {
@@ -286,17 +306,16 @@ pub fn Batch.run(edit self, seconds: Size) {
       and @controller.quenched_at == old @controller.quenched_at
   }
 
-  // A run does nothing but its seconds, so what's claimed of one second holds of each of them.
-  claim self == after_seconds(old self, seconds)
-
   for done in 0..seconds {
     invariant self == after_seconds(old self, done)
+    invariant every earlier in 0..done { not after_seconds(old self, earlier).is_finished(until) }
 
     // After a quench, the jacket that brought it about can only warm the batch further.
     invariant if @controller.quenched_at != old @controller.quenched_at {
       done > 0 and @needed_its_quench() and @is_below_jacket()
     }
 
+    if @is_finished(until) { return }
     @tick()
   }
 }

@@ -194,3 +194,25 @@ test "restoring the cooling doesn't reopen the feed, and later causes don't repl
   batch.quench()
   expect batch.feed == :closed(:cooling, 10)
 }
+
+test "a run stops at the first second when the feed is closed and little enough is unreacted" {
+  var batch = feeding(recipe.standard, 10_000)
+  batch.run(100)
+  batch.close_feed()
+  var stepped = copy batch
+  stepped.run(30)
+
+  // The amount itself is little enough, and a milligram less takes another second.
+  batch.run(86_400, stepped.estimate())
+  expect batch == stepped
+  batch.run(86_400, stepped.estimate() - 1)
+  expect batch.time == 131
+}
+
+test "a run that doesn't get down to its amount takes all of its seconds" {
+  var batch = feeding(cold, 10_000)
+  batch.run(100)
+  batch.close_feed()
+  batch.run(50, 1_000)
+  expect batch.time == 150
+}

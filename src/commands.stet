@@ -1,8 +1,8 @@
 // What a client can tell a vessel to do.
-import ./batch { Batch, Cause, after_seconds }
+import ./batch { Batch, Cause, is_run }
 import ./recipe { PositiveMass }
 import ./refusal { Refusal }
-import ./units { Speed, Temperature }
+import ./units { Mass, Speed, Temperature }
 
 // Other commands wait during a run, so one covers at most a simulated day.
 pub type RunLength = Int where 0 <= it <= 86_400
@@ -14,8 +14,8 @@ pub type Command =
   | jacket(Temperature)
   | lose_cooling
   | quench
-  | run_for(RunLength)
-  | run_to(Size)
+  | run_for(seconds: RunLength, until: Mass?)
+  | run_to(time: Size, until: Mass?)
 
 // Whether `after` shows that the command was obeyed, and that no other setting was touched.
 pub spec fn is_carried_out(command: Command, before: Batch, after: Batch) -> Bool {
@@ -46,8 +46,8 @@ pub spec fn is_carried_out(command: Command, before: Batch, after: Batch) -> Boo
       and after.time == before.time
       and has_stirrer
       and has_jacket
-    :run_for(seconds) => after == after_seconds(before, seconds)
-    :run_to(time) => after.time == time and after == after_seconds(before, time - before.time)
+    :run_for(seconds, until) => is_run(before, after, seconds, until)
+    :run_to(time, until) => is_run(before, after, time - before.time, until)
   }
 }
 
@@ -65,8 +65,8 @@ pub spec fn must_refuse(batch: Batch, command: Command) -> Bool {
       or batch.controller.pace(batch.recipe, rate) is :stopped
     :stir(speed) => batch.controller.possible_layer > 0 and speed > max(batch.stirrer, 30)
     :jacket(temperature) => temperature > batch.recipe.limit
-    :run_to(time) => not (0 <= time - batch.time <= 86_400)
-    :close_feed | :lose_cooling | :quench | :run_for(_) => false
+    :run_to(time, _) => not (0 <= time - batch.time <= 86_400)
+    :close_feed | :lose_cooling | :quench | :run_for(_, _) => false
   }
 }
 
@@ -95,10 +95,10 @@ pub fn apply(edit batch: Batch, command: Command) fails Refusal {
     :jacket(temperature) => batch.set_jacket(temperature)
     :lose_cooling => batch.lose_cooling()
     :quench => batch.quench()
-    :run_for(seconds) => batch.run(seconds)
-    :run_to(time) => {
+    :run_for(seconds, until) => batch.run(seconds, until)
+    :run_to(time, until) => {
       if time < batch.time { fail Refusal.past }
-      batch.run(RunLength.of(time - batch.time) else fail Refusal.bad)
+      batch.run(RunLength.of(time - batch.time) else fail Refusal.bad, until)
     }
   }
 }

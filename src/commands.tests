@@ -48,13 +48,13 @@ fn try_steps(recipe: Recipe, steps: [Step]) {
     if step is :wait(seconds) {
       for _ in 0..seconds {
         fed += batch.next_dose()
-        apply(edit batch, :run_for(1))
+        apply(edit batch, :run_for(1, none))
         expect_safe(batch, fed)
       }
 
       // Pausing after every second gives the same batch as not pausing at all.
       var unpaused = copy before
-      apply(edit unpaused, :run_to(batch.time))
+      apply(edit unpaused, :run_to(batch.time, none))
       expect unpaused == batch
     } else if command_for(step, recipe) is some(command) {
       apply(edit batch, command) catch _ { expect batch == before }
@@ -67,7 +67,7 @@ fn try_steps(recipe: Recipe, steps: [Step]) {
   forecast = batch.forecast()
   quenched = batch.vessel.quenched
   apply(edit batch, :lose_cooling)
-  apply(edit batch, :run_for(2_000))
+  apply(edit batch, :run_for(2_000, none))
   expect_safe(batch, fed)
   expect batch.forecast() == forecast and batch.vessel.quenched == quenched
 }
@@ -118,7 +118,7 @@ test "a command that closes the feed is shown as the cause" {
     (Command.quench, Cause.quench),
   )
   var batch = Batch(recipe.standard)
-  for step in [Command.stir(100), :open_feed(10_000), :run_for(7), command] {
+  for step in [Command.stir(100), :open_feed(10_000), :run_for(7, none), command] {
     apply(edit batch, step)
   }
 

@@ -23,6 +23,15 @@ fn field(reply: Str, key: Str) -> Text {
   word.trim_prefix("{key}=")
 }
 
+// Expects a reply to be OK, and to have each of the `key=value` words in `fields`.
+fn expect_fields(reply: Str, fields: Str) {
+  expect reply.starts_with("OK ")
+  for word in fields.words() {
+    (key, _) = word.cut('=')
+    expect "{key}={field(reply, key)}" == word
+  }
+}
+
 // Sends requests that have to succeed, and returns the last reply.
 fn send_all(connection: Str, requests: [Str]) -> Text {
   var reply = ""
@@ -203,6 +212,32 @@ test "vessels are listed, run apart, and can be dropped" {
     expect send("client", "DROP b").starts_with("ERR missing")
     expect field(send("client", "NEW b"), "time") == "0"
     expect send("client", "HELP").starts_with("OK NEW name")
+  })
+}
+
+// ## Unattended runs
+
+test "UNTIL lets no time pass if it's met, and isn't met while the feed is open" {
+  with_server(() => {
+    expect_fields(send_all("client", ["NEW q", "RUN q FOR 50 UNTIL 0"]), "time=0")
+    expect send("client", "RUN q TO 86401 UNTIL 0").starts_with("ERR bad")
+
+    fed = send_all("client", ["STIR q 100", "FEED q 20", "RUN q FOR 50 UNTIL 40000"])
+    expect_fields(fed, "time=50 unreacted=814.913 feed=open rate=20.000")
+    expect send("client", "RUN q TO 10 UNTIL 5").starts_with("ERR past")
+
+    _ = send_all("client", ["FEED q 0"])
+    expect send("client", "RUN q TO 10 UNTIL 40000").starts_with("ERR past")
+  })
+}
+
+test "a cold start that's left to itself is quenched, which ends its run" {
+  with_server(() => {
+    _ = send_all("client", ["NEW e start=20", "STIR e 100", "JACKET e 60", "FEED e 100"])
+    expect_fields(
+      send("client", "RUN e TO 20000 UNTIL 100"),
+      "time=150 unreacted=0.000 quenched_at=150 feed=closed cause=quench since=150",
+    )
   })
 }
 

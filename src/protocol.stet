@@ -3,7 +3,7 @@ import ./commands { Command, RunLength }
 import ./recipe { Conductance, Degrees, HalfLife, HeatCapacity, PositiveMass, ReactionHeat, Recipe }
 import ./refusal { Refusal }
 import ./state { Name }
-import ./units { Speed, Temperature, read_thousandths }
+import ./units { Mass, Speed, Temperature, read_thousandths }
 
 pub type Request =
   | new(Name, Recipe)
@@ -21,7 +21,7 @@ table Verb | arguments: Str {
   stir     | "name percent"
   jacket   | "name degrees|OFF"
   quench   | "name"
-  run      | "name FOR|TO seconds"
+  run      | "name FOR|TO seconds [UNTIL grams]"
   status   | "name"
   inside   | "name"
   recipe   | "name"
@@ -49,7 +49,9 @@ pub fn parse(line: [u8]) -> Request fails Refusal {
     (:stir, [name, speed]) => :command(parse_name(name), :stir(in_range(Speed.of(whole(speed)))))
     (:jacket, [name, setting]) => :command(parse_name(name), parse_jacket(setting))
     (:quench, [name]) => :command(parse_name(name), :quench)
-    (:run, [name, how, seconds]) => :command(parse_name(name), parse_run(how, seconds))
+    (:run, [name, how, seconds]) => :command(parse_name(name), parse_run(how, seconds, none))
+    (:run, [name, how, seconds, word, grams]) if word.equals_no_case_ascii("UNTIL") =>
+      :command(parse_name(name), parse_run(how, seconds, grams))
     (:status, [name]) => :status(parse_name(name))
     (:inside, [name]) => :inside(parse_name(name))
     (:recipe, [name]) => :recipe(parse_name(name))
@@ -78,13 +80,15 @@ fn parse_jacket(word: Str) -> Command {
   :jacket(in_range(Temperature.of(fine(word))))
 }
 
-fn parse_run(how: Str, seconds: Str) -> Command {
+fn parse_run(how: Str, seconds: Str, grams: Str?) -> Command {
   match how.upper_ascii() {
-    "FOR" => :run_for(in_range(RunLength.of(whole(seconds))))
-    "TO" => :run_to(in_range(Size.of(whole(seconds))))
+    "FOR" => :run_for(in_range(RunLength.of(whole(seconds))), parse_until(grams))
+    "TO" => :run_to(in_range(Size.of(whole(seconds))), parse_until(grams))
     else => fail Refusal.args
   }
 }
+
+fn parse_until(grams: Str?) -> Mass? { in_range(Mass.of(fine(try grams))) }
 
 // Each word is `key=value`, and replaces that part of the standard recipe.
 fn parse_recipe(words: [Str]) -> Recipe {

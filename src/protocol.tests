@@ -14,8 +14,8 @@ expect parse("FEED a 2.5") == :command("a", :open_feed(2_500))
 expect parse("FEED a 0") == :command("a", :close_feed)
 expect parse("JACKET a -5") == :command("a", :jacket(-5_000))
 expect parse("jacket a off") == :command("a", :lose_cooling)
-expect parse("RUN a for 60") == :command("a", :run_for(60))
-expect parse("RUN a TO 90000") == :command("a", :run_to(90_000))
+expect parse("RUN a for 60") == :command("a", :run_for(60, none))
+expect parse("RUN a TO 90000") == :command("a", :run_to(90_000, none))
 
 expect parse(each("FEED a", "RUN a 60", "RUN a BY 60", "STATUS a b")) fails :args
 expect parse("FEED a {each("-1", "0.0001", "nan", "99999999999999999999")}") fails :bad
@@ -38,6 +38,18 @@ expect parse("DROP {"a".repeat(32)}") == :drop("a".repeat(32))
 expect parse("DROP a-z_09") == :drop("a-z_09")
 expect parse("DROP {"a".repeat(33)}") fails :bad
 
+expect parse("run a for 60 until 0") == :command("a", :run_for(60, 0))
+expect parse("RUN a TO 9 UNTIL 1e7") == :command("a", :run_to(9, 10_000_000_000))
+expect parse("RUN a FOR 5 {each("UNTIL", "WHILE 5", "5 UNTIL", "UNTIL 5 6")}") fails :args
+expect parse("RUN a BY 5 UNTIL 5") fails :args
+expect parse("RUN a FOR 5 UNTIL {each("-1", "0.0001", "10000000.001", "done")}") fails :bad
+expect parse("RUN a FOR 86401 UNTIL 5") fails :bad
+
+fn until_words(until: Mass?) -> Text {
+  mass = until else return ""
+  " UNTIL {mass / 1_000}.{(mass % 1_000).zero_pad(3)}"
+}
+
 test "every command is read as it was written" (command: Command) {
   line = match command {
     :open_feed(rate) => "FEED a {rate / 1_000}.{(rate % 1_000).zero_pad(3)}"
@@ -46,8 +58,8 @@ test "every command is read as it was written" (command: Command) {
     :jacket(temperature) => "JACKET a {(F64(temperature) / 1_000.0).to_fixed(3)}"
     :lose_cooling => "JACKET a OFF"
     :quench => "QUENCH a"
-    :run_for(seconds) => "RUN a FOR {seconds}"
-    :run_to(time) => "RUN a TO {time}"
+    :run_for(seconds, until) => "RUN a FOR {seconds}{until_words(until)}"
+    :run_to(time, until) => "RUN a TO {time}{until_words(until)}"
   }
 
   expect parse(line) == :command("a", command)
@@ -78,4 +90,5 @@ test "a recipe's ranges are those in README.md" {
 }
 
 expect usage().starts_with("NEW name [key=value ...]; FEED name grams-per-second; ")
+expect usage().contains("; RUN name FOR|TO seconds [UNTIL grams]; ")
 expect usage().ends_with("; DROP name; LIST; HELP")

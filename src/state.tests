@@ -16,18 +16,18 @@ fn batch_after(history: [Command]) -> Batch {
 }
 
 test "a vessel may be made, carried on and dropped" {
-  fed = batch_after([:stir(100), :open_feed(10_000), :run_for(10)])
+  fed = batch_after([:stir(100), :open_feed(10_000), :run_for(10, none)])
   expect is_allowed(none, batch_after([]))
   expect is_allowed(batch_after([]), fed)
   expect is_allowed(fed, none)
 }
 
 test "a vessel's clock, feed and reaction can't be wound back" {
-  expect not is_allowed(batch_after([:run_for(2)]), batch_after([:run_for(1)]))
+  expect not is_allowed(batch_after([:run_for(2, none)]), batch_after([:run_for(1, none)]))
 
   // The first has fed more, and more of the second has reacted.
-  hasty = batch_after([:stir(1), :open_feed(20_000), :run_for(10)])
-  steady = batch_after([:stir(100), :open_feed(10_000), :run_for(10)])
+  hasty = batch_after([:stir(1), :open_feed(20_000), :run_for(10, none)])
+  steady = batch_after([:stir(100), :open_feed(10_000), :run_for(10, none)])
   expect not is_allowed(hasty, steady) and not is_allowed(steady, hasty)
 }
 
