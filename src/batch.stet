@@ -19,6 +19,7 @@ pub type Cause =
   | quench    // The batch was quenched.
 
 // A feed that has closed stays closed until it's commanded to open. The rate is in mg each second.
+// One that's waiting for room below the limit is still open (see `Batch.is_waiting`).
 pub type Feed = open(rate: PositiveMass) | closed(cause: Cause, at: Size)
 
 // A feed that's already closed keeps its first cause.
@@ -39,6 +40,7 @@ pub type Batch {
   pub readonly jacket: Temperature?,  // none in a total cooling failure
   pub readonly vessel: Vessel,
   pub readonly controller: Controller,
+  pub readonly is_auto: Bool = false,  // whether the limit delays the batch, and doesn't end it
 }
   // Every milligram that was fed is somewhere in the vessel, and none came from anywhere else.
   claim @controller.fed == @vessel.layer + @vessel.mixed + @vessel.reacted + @vessel.quenched
@@ -89,9 +91,15 @@ pub type Batch {
     @feed == old @feed or (old @feed is :open(_) and @feed is :closed(_, _))
   }
 
+  // With the mode off, a feed is never left waiting.
+  claim every method {
+    if @is_waiting() and not @is_auto { (old self).is_waiting() and not old @is_auto }
+  }
+
   // Each setting changes only by its own command, and the contents only with time or a quench.
   claim every method except [set_stirrer] { @stirrer == old @stirrer }
   claim every method except [set_jacket, lose_cooling] { @jacket == old @jacket }
+  claim every method except [set_auto] { @is_auto == old @is_auto }
   claim every method except [run, tick] { @time == old @time }
   claim every method except [run, tick, quench] {
     @vessel == old @vessel and @controller == old @controller
@@ -124,7 +132,7 @@ pub fn Batch.new(recipe: Recipe) -> Batch {
   claim result.feed is :closed(:command, 0)
     and result.stirrer == 0
     and result.jacket == recipe.start
-  claim result.controller.fed == 0 and result.controller.quenched_at is none
+  claim result.controller.fed == 0 and result.controller.quenched_at is none and not result.is_auto
 
   Batch { recipe, jacket: recipe.start, vessel: Vessel(recipe), controller: Controller() }
 }
@@ -169,6 +177,13 @@ pub fn Batch.stock(self) -> Int {
 pub fn Batch.pace(self) -> Pace {
   :open(rate) = @feed else return :stopped
   @controller.pace(@recipe, rate)
+}
+
+// Whether the feed is open, but its next dose doesn't fit below the limit.
+pub fn Batch.is_waiting(self) -> Bool {
+  claim result == (@feed is :open(rate) and @controller.pace(@recipe, rate) is :stopped)
+
+  @feed is :open(_) and @pace() is :stopped
 }
 
 // The mg that will be fed in the next second.
@@ -251,6 +266,15 @@ pub fn Batch.lose_cooling(edit self) {
 
   @feed.shut(:cooling, @time)
   @jacket = none
+}
+
+pub fn Batch.set_auto(edit self, is_on: Bool) {
+  claim @is_auto == is_on
+  claim @feed
+    == if not is_on and (old self).is_waiting() { :closed(:limit, @time) } else { old @feed }
+
+  if not is_on and @is_waiting() { @feed.shut(:limit, @time) }
+  @is_auto = is_on
 }
 
 // This ends the batch, though it can still be stirred and cooled. A second quench does nothing.
@@ -368,13 +392,14 @@ fn Batch.tick(edit self) {
       == max(old @controller.possible_layer + added - @recipe.mixing_at(@stirrer), 0)
   }
 
-  // An open feed closes just when it can't go on, and for the true cause.
+  // An open feed closes just when it can't go on, and for the true cause. With the mode on, the
+  // limit isn't one.
   claim if old @feed is :open(rate) {
     if @controller.quenched_at is not none {
       @feed == :closed(:quench, @time) and @controller.quenched_at == @time
     } else if @controller.fed == @recipe.charge {
       @feed == :closed(:complete, @time)
-    } else if @controller.pace(@recipe, rate) is :stopped {
+    } else if not @is_auto and @controller.pace(@recipe, rate) is :stopped {
       @feed == :closed(:limit, @time)
     } else {
       @feed == :open(rate)
@@ -404,5 +429,5 @@ fn Batch.tick(edit self) {
   }
 
   if @stock() == 0 { @feed.shut(:complete, @time) }
-  if @pace() is :stopped { @feed.shut(:limit, @time) }
+  if not @is_auto and @is_waiting() { @feed.shut(:limit, @time) }
 }

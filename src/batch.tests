@@ -216,3 +216,18 @@ test "a run that doesn't get down to its amount takes all of its seconds" {
   batch.run(50, 1_000)
   expect batch.time == 150
 }
+
+test "switching the mode leaves alone a feed that isn't waiting" {
+  var batch = feeding(cold, 50_000)
+  batch.set_auto(true)
+  batch.run(380)
+  batch.set_auto(each(false, true))
+  expect batch.feed == :open(50_000) and batch.pace() is :slowed(_)
+}
+
+test "a waiting feed isn't closed, so it doesn't end a run" {
+  var batch = feeding(recipe.standard, 8_000_000)
+  batch.set_auto(true)
+  batch.run(5, units.max_mass)
+  expect batch.is_waiting() and batch.time == 5
+}

@@ -14,6 +14,7 @@ pub type Command =
   | jacket(Temperature)
   | lose_cooling
   | quench
+  | auto(Bool)
   | run_for(seconds: RunLength, until: Mass?)
   | run_to(time: Size, until: Mass?)
 
@@ -25,7 +26,9 @@ pub spec fn is_carried_out(command: Command, before: Batch, after: Batch) -> Boo
     and after.vessel == before.vessel
     and after.controller == before.controller
 
-  match command {
+  has_mode = after.is_auto == if command is :auto(is_on) { is_on } else { before.is_auto }
+
+  has_mode and match command {
     :open_feed(rate) => after.feed == :open(rate) and has_stirrer and has_jacket and has_contents
     :close_feed =>
       closes_feed(:command, before, after) and has_stirrer and has_jacket and has_contents
@@ -46,6 +49,14 @@ pub spec fn is_carried_out(command: Command, before: Batch, after: Batch) -> Boo
       and after.time == before.time
       and has_stirrer
       and has_jacket
+    :auto(is_on) => (if not is_on and before.is_waiting() {
+      closes_feed(:limit, before, after)
+    } else {
+      after.feed == before.feed
+    })
+      and has_stirrer
+      and has_jacket
+      and has_contents
     :run_for(seconds, until) => is_run(before, after, seconds, until)
     :run_to(time, until) => is_run(before, after, time - before.time, until)
   }
@@ -66,7 +77,7 @@ pub spec fn must_refuse(batch: Batch, command: Command) -> Bool {
     :stir(speed) => batch.controller.possible_layer > 0 and speed > max(batch.stirrer, 30)
     :jacket(temperature) => temperature > batch.recipe.limit
     :run_to(time, _) => not (0 <= time - batch.time <= 86_400)
-    :close_feed | :lose_cooling | :quench | :run_for(_, _) => false
+    :close_feed | :lose_cooling | :quench | :auto(_) | :run_for(_, _) => false
   }
 }
 
@@ -95,6 +106,7 @@ pub fn apply(edit batch: Batch, command: Command) fails Refusal {
     :jacket(temperature) => batch.set_jacket(temperature)
     :lose_cooling => batch.lose_cooling()
     :quench => batch.quench()
+    :auto(is_on) => batch.set_auto(is_on)
     :run_for(seconds, until) => batch.run(seconds, until)
     :run_to(time, until) => {
       if time < batch.time { fail Refusal.past }

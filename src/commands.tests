@@ -13,6 +13,7 @@ type Step =
   | jacket_at(Temperature)
   | lose_cooling
   | quench
+  | auto(Bool)
   | wait(Seconds)
 
 fn command_for(step: Step, recipe: Recipe) -> Command? {
@@ -25,6 +26,7 @@ fn command_for(step: Step, recipe: Recipe) -> Command? {
     :jacket_at(temperature) => :jacket(temperature)
     :lose_cooling => :lose_cooling
     :quench => :quench
+    :auto(is_on) => :auto(is_on)
     :wait(_) => none
   }
 }
@@ -36,7 +38,8 @@ fn expect_safe(batch: Batch, fed: Int) {
   expect batch.temperature() <= batch.forecast() <= batch.recipe.limit
   expect batch.estimate() >= vessel.layer + vessel.mixed
   expect batch.controller.possible_layer >= vessel.layer
-  expect (batch.feed is :open(_)) == (batch.next_dose() > 0)
+  expect (batch.feed is :open(_) and not batch.is_waiting()) == (batch.next_dose() > 0)
+  expect batch.is_auto or not batch.is_waiting()
   if batch.stirrer == 0 { expect batch.next_dose() == 0 }
 }
 
@@ -78,9 +81,10 @@ test "the rules hold for any recipe" (recipe: Recipe, steps: List<Step>) {
 
 test "the rules hold for a batch that's been fed nearly to its limit" (
   is_cold: Bool,
+  is_auto: Bool,
   steps: List<Step>,
 ) {
-  loading: List<Step> = [:feed_at(200_000), :wait(if is_cold { 95 } else { 40 })]
+  loading: List<Step> = [:auto(is_auto), :feed_at(200_000), :wait(if is_cold { 95 } else { 40 })]
   try_steps(Recipe { ..recipe.standard, start: if is_cold { 0 } else { 60_000 } }, loading + steps)
 }
 
@@ -100,6 +104,7 @@ test "the rules hold at the ends of every range" {
   }
 
   try_steps(recipe, [
+    :auto(each(false, true)),
     :feed_at(each(1, 10_000_000, units.max_mass)),
     :wait(30),
     :jacket_at(units.min_temperature),
@@ -122,5 +127,23 @@ test "a command that closes the feed is shown as the cause" {
     apply(edit batch, step)
   }
 
+  expect batch.feed == :closed(cause, 7)
+}
+
+test "a command that closes an open feed closes a waiting one, and is shown as the cause" {
+  (command, cause) = each(
+    (Command.close_feed, Cause.command),
+    (Command.stir(0), Cause.stirrer),
+    (Command.lose_cooling, Cause.cooling),
+    (Command.quench, Cause.quench),
+    (Command.auto(false), Cause.limit),
+  )
+  var batch = Batch(recipe.standard)
+  for step in [Command.auto(true), :stir(100), :open_feed(8_000_000), :run_for(7, none)] {
+    apply(edit batch, step)
+  }
+
+  expect batch.is_waiting()
+  apply(edit batch, command)
   expect batch.feed == :closed(cause, 7)
 }

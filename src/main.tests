@@ -48,13 +48,13 @@ test "a client feeds a vessel, and compares the estimate with what's inside" {
     expect send("client", "NEW a")
       == "OK time=0 temp=60.000 forecast=60.000 limit=100.000 unreacted=0.000 possible_layer=0.000 "
         + "fed=0.000 stock=40000.000 removed=0.000 stirrer=0 jacket=60.000 quenched_at=none "
-        + "feed=closed cause=command since=0"
+        + "auto=off feed=closed cause=command since=0"
 
     // Of the first second's 10 g, 80 mg react. Their 160 J don't yet move the thermometer.
     expect send_all("client", ["STIR a 100", "FEED a 10", "RUN a FOR 1"])
       == "OK time=1 temp=60.000 forecast=60.050 limit=100.000 unreacted=10.000 possible_layer=0.000 "
         + "fed=10.000 stock=39990.000 removed=0.000 stirrer=100 jacket=60.000 quenched_at=none "
-        + "feed=open rate=10.000"
+        + "auto=off feed=open rate=10.000"
     expect send("client", "INSIDE a") == "OK layer=0.000 mixed=9.920 reacted=0.080 quenched=0.000"
   })
 }
@@ -192,7 +192,7 @@ test "a quench closes the feed for good, and accounts for the layer" {
   with_server(() => {
     _ = send_all("client", ["NEW a", "STIR a 1", "FEED a 10", "RUN a FOR 1"])
     status = send("client", "QUENCH a")
-    expect status.ends_with("quenched_at=1 feed=closed cause=quench since=1")
+    expect status.ends_with("quenched_at=1 auto=off feed=closed cause=quench since=1")
     expect send("client", "INSIDE a") == "OK layer=0.000 mixed=0.000 reacted=0.001 quenched=9.999"
     expect send("client", "FEED a 1").starts_with("ERR quenched")
 
@@ -236,8 +236,70 @@ test "a cold start that's left to itself is quenched, which ends its run" {
     _ = send_all("client", ["NEW e start=20", "STIR e 100", "JACKET e 60", "FEED e 100"])
     expect_fields(
       send("client", "RUN e TO 20000 UNTIL 100"),
-      "time=150 unreacted=0.000 quenched_at=150 feed=closed cause=quench since=150",
+      "time=150 unreacted=0.000 quenched_at=150 auto=off feed=closed cause=quench since=150",
     )
+  })
+}
+
+// Makes a cold vessel, and feeds it until the second when its feed starts to wait.
+fn start_waiting(name: Str) {
+  _ = send_all("client", ["NEW {name} start=5", "AUTO {name} ON", "STIR {name} 100"])
+  status = send_all("client", ["FEED {name} 20", "RUN {name} TO 1470"])
+  expect_fields(status, "forecast=99.993 fed=20021.964")
+  expect status.ends_with(" auto=on feed=waiting")
+}
+
+test "a feed waits, and goes on" {
+  with_server(() => {
+    start_waiting("c")
+    expect send("client", "FEED c 500").starts_with("ERR limit")
+    expect_fields(send("client", "STATUS c"), "feed=waiting")
+
+    expect_fields(
+      send("client", "RUN c FOR 1"),
+      "forecast=99.986 fed=20021.964 feed=slowed rate=2.000",
+    )
+    expect_fields(send("client", "RUN c FOR 1"), "fed=20023.964")
+    expect_fields(
+      send("client", "RUN c TO 80000 UNTIL 1000"),
+      "time=55435 unreacted=999.986 feed=closed cause=complete since=14759",
+    )
+  })
+}
+
+test "a stopped stirrer, AUTO OFF, a cooling failure and a rate that fits each end a wait" {
+  with_server(() => {
+    for name in ["f", "g", "h", "i"] { start_waiting(name) }
+
+    expect_fields(send("client", "STIR f 0"), "feed=closed cause=stirrer since=1470")
+    expect_fields(
+      send_all("client", ["STIR f 30", "RUN f FOR 600"]),
+      "fed=20021.964 feed=closed cause=stirrer since=1470",
+    )
+
+    expect_fields(send("client", "AUTO g OFF"), "auto=off feed=closed cause=limit since=1470")
+    expect_fields(
+      send_all("client", ["AUTO g ON", "RUN g FOR 600"]),
+      "forecast=95.671 fed=20021.964 feed=closed cause=limit since=1470",
+    )
+
+    expect_fields(send("client", "JACKET h OFF"), "feed=closed cause=cooling since=1470")
+    expect_fields(send("client", "RUN h FOR 3600"), "temp=99.992 forecast=99.993 quenched_at=none")
+
+    expect_fields(send("client", "FEED i 10"), "feed=slowed rate=1.000")
+  })
+}
+
+test "when one client runs a waiting feed as another turns the mode off, one of them is first" {
+  with_server(() => {
+    start_waiting("c")
+    _ = simulate(
+      only: [],
+      () => tasks.all(() => send("x", "RUN c FOR 1"), () => send("y", "AUTO c OFF")),
+    )
+    status = send("client", "STATUS c")
+    expect status.ends_with("auto=off feed=closed cause=limit since=1470")
+      or status.ends_with("auto=off feed=slowed rate=2.000")
   })
 }
 
@@ -303,7 +365,7 @@ fn start_feeding() {
 }
 
 test "whatever fails, any other change is saved whole or not at all, and is if it was confirmed" {
-  request = each("FEED a 0", "STIR a 0", "JACKET a OFF", "QUENCH a", "DROP a", "NEW b")
+  request = each("FEED a 0", "STIR a 0", "JACKET a OFF", "QUENCH a", "AUTO a ON", "DROP a", "NEW b")
   with_server(() => {
     // A rehearsal shows what the request does when nothing fails.
     start_feeding()
@@ -332,7 +394,9 @@ type Order =
   | jacket(i8)
   | off
   | quench
+  | auto(Bool)
   | run(u8)
+  | run_until(u8, u16)
 
 type Action = ask(is_first: Bool, order: Order) | lose_power
 type Actions = List<Action> where it.size <= 24
@@ -348,7 +412,9 @@ fn request_for(name: Str, order: Order) -> Text {
     :jacket(degrees) => "JACKET {name} {max(degrees, -50)}"
     :off => "JACKET {name} OFF"
     :quench => "QUENCH {name}"
+    :auto(is_on) => "AUTO {name} {if is_on { "ON" } else { "OFF" }}"
     :run(seconds) => "RUN {name} FOR {seconds}"
+    :run_until(seconds, grams) => "RUN {name} FOR {seconds} UNTIL {grams}"
   }
 }
 

@@ -21,6 +21,7 @@ table Verb | arguments: Str {
   stir     | "name percent"
   jacket   | "name degrees|OFF"
   quench   | "name"
+  auto     | "name ON|OFF"
   run      | "name FOR|TO seconds [UNTIL grams]"
   status   | "name"
   inside   | "name"
@@ -49,6 +50,7 @@ pub fn parse(line: [u8]) -> Request fails Refusal {
     (:stir, [name, speed]) => :command(parse_name(name), :stir(in_range(Speed.of(whole(speed)))))
     (:jacket, [name, setting]) => :command(parse_name(name), parse_jacket(setting))
     (:quench, [name]) => :command(parse_name(name), :quench)
+    (:auto, [name, setting]) => :command(parse_name(name), parse_auto(setting))
     (:run, [name, how, seconds]) => :command(parse_name(name), parse_run(how, seconds, none))
     (:run, [name, how, seconds, word, grams]) if word.equals_no_case_ascii("UNTIL") =>
       :command(parse_name(name), parse_run(how, seconds, grams))
@@ -78,6 +80,14 @@ fn parse_feed(word: Str) -> Command {
 fn parse_jacket(word: Str) -> Command {
   if word.equals_no_case_ascii("OFF") { return :lose_cooling }
   :jacket(in_range(Temperature.of(fine(word))))
+}
+
+fn parse_auto(word: Str) -> Command {
+  match word.upper_ascii() {
+    "ON" => :auto(true)
+    "OFF" => :auto(false)
+    else => fail Refusal.args
+  }
 }
 
 fn parse_run(how: Str, seconds: Str, grams: Str?) -> Command {

@@ -38,6 +38,9 @@ expect parse("DROP {"a".repeat(32)}") == :drop("a".repeat(32))
 expect parse("DROP a-z_09") == :drop("a-z_09")
 expect parse("DROP {"a".repeat(33)}") fails :bad
 
+expect parse("auto a on") == :command("a", :auto(true))
+expect parse(each("AUTO a MAYBE", "AUTO a", "AUTO a 1", "AUTO a ON OFF")) fails :args
+
 expect parse("run a for 60 until 0") == :command("a", :run_for(60, 0))
 expect parse("RUN a TO 9 UNTIL 1e7") == :command("a", :run_to(9, 10_000_000_000))
 expect parse("RUN a FOR 5 {each("UNTIL", "WHILE 5", "5 UNTIL", "UNTIL 5 6")}") fails :args
@@ -58,6 +61,7 @@ test "every command is read as it was written" (command: Command) {
     :jacket(temperature) => "JACKET a {(F64(temperature) / 1_000.0).to_fixed(3)}"
     :lose_cooling => "JACKET a OFF"
     :quench => "QUENCH a"
+    :auto(is_on) => if is_on { "AUTO a ON" } else { "AUTO a OFF" }
     :run_for(seconds, until) => "RUN a FOR {seconds}{until_words(until)}"
     :run_to(time, until) => "RUN a TO {time}{until_words(until)}"
   }
@@ -90,5 +94,5 @@ test "a recipe's ranges are those in README.md" {
 }
 
 expect usage().starts_with("NEW name [key=value ...]; FEED name grams-per-second; ")
-expect usage().contains("; RUN name FOR|TO seconds [UNTIL grams]; ")
+expect usage().contains("; AUTO name ON|OFF; RUN name FOR|TO seconds [UNTIL grams]; ")
 expect usage().ends_with("; DROP name; LIST; HELP")

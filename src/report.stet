@@ -18,12 +18,14 @@ pub fn status_line(batch: Batch) -> Text {
     "stirrer={batch.stirrer}",
     "jacket={batch.jacket.map(jacket => thousandths(jacket)) else "off"}",
     "quenched_at={batch.controller.quenched_at.map(time => "{time}") else "none"}",
+    "auto={if batch.is_auto { "on" } else { "off" }}",
     feed_words(batch),
   ].join(" ")
 }
 
 fn feed_words(batch: Batch) -> Text {
   match batch.feed {
+    :open(_) if batch.is_waiting() => "feed=waiting"
     :open(_) => {
       valve = if batch.pace() is :slowed(_) { "slowed" } else { "open" }
       "feed={valve} rate={thousandths(batch.next_dose())}"

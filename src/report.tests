@@ -16,7 +16,7 @@ fn expect_true_report(batch: Batch) {
     (:closed(cause, at), _) => "closed cause={cause.name} since={at}"
     (_, :full(dose)) => "open rate={decimal(dose)}"
     (_, :slowed(dose)) => "slowed rate={decimal(dose)}"
-    (_, :stopped) => panic("an open feed has a dose")
+    (_, :stopped) => if batch.is_auto { "waiting" } else { panic("an open feed has a dose") }
   }
 
   expect status_line(batch)
@@ -33,6 +33,7 @@ fn expect_true_report(batch: Batch) {
       "stirrer={batch.stirrer}",
       if batch.jacket is some(jacket) { "jacket={decimal(jacket)}" } else { "jacket=off" },
       if controller.quenched_at is some(at) { "quenched_at={at}" } else { "quenched_at=none" },
+      if batch.is_auto { "auto=on" } else { "auto=off" },
       "feed={feed}",
     ].join(" ")
   expect inside_line(batch)
@@ -45,6 +46,7 @@ test "each field of a reply has the value that it names" {
   var batch = Batch(Recipe { ..recipe.standard, start: each(-300, 60_000), limit: 95_000 })
   batch.set_jacket(each(-5_000, 70_000))
   batch.set_stirrer(each(10, 100))
+  batch.set_auto(each(false, true))
   batch.open_feed(50_001)
   for step in 0..50 {
     expect_true_report(batch)
