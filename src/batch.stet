@@ -112,6 +112,11 @@ pub type Batch {
     }
   }
 
+  // With the mode on, it comes only if it's asked for.
+  claim every method except [quench] {
+    if old @is_auto { @controller.quenched_at == old @controller.quenched_at }
+  }
+
   // A quench is final.
   claim every method {
     if old @controller.quenched_at is not none {
@@ -375,11 +380,20 @@ fn Batch.tick(edit self) {
   spec warmed = old @vessel.heat + reacting * (old @recipe).heat
   claim @vessel.reacted == old @vessel.reacted + reacting
   claim if @controller.quenched_at is none { @vessel.mixed == stirred - reacting }
-  claim if @jacket is some(jacket) {
-    @vessel.heat == warmed - heat_removed(@recipe, @stirrer, jacket, warmed)
+
+  // The jacket has its whole effect, unless the mode is on and that would pass the limit. Then it
+  // leaves the batch just enough room for what's unreacted.
+  spec unheld = if old @jacket is some(jacket) {
+    warmed - heat_removed(old @recipe, old @stirrer, jacket, warmed)
   } else {
-    @vessel.heat == warmed
+    warmed
   }
+
+  spec unreacted = (old @vessel).unreacted() + added - reacting
+  spec most_heat = (old @recipe).capacity * (old @recipe).limit - unreacted * (old @recipe).heat
+  spec is_held = old @is_auto and old @controller.quenched_at is none and unheld > most_heat
+  claim @vessel.heat == if is_held { most_heat } else { unheld }
+  claim if is_held { warmed <= @vessel.heat }  // Holding back never cools the batch.
 
   // The controller takes all that's unreacted in a still batch to be a layer, and lets go of it as
   // fast as the stirrer mixes.
@@ -414,7 +428,10 @@ fn Batch.tick(edit self) {
   @controller.record_stirring(@recipe, @stirrer, @vessel.temperature(@recipe))
   @vessel.react(@recipe, @stirrer)
   if @jacket is some(jacket) {
-    @controller.record_cooling(@vessel.cool(@recipe, @stirrer, jacket))
+    wanted = @vessel.cooling(@recipe, @stirrer, jacket)
+    removed = if @is_auto { @controller.hold_back(@recipe, wanted) } else { wanted }
+    @vessel.cool(removed)
+    @controller.record_cooling(removed)
   }
 
   // The heat that the controller hasn't seen removed is just what a cooling failure would leave.

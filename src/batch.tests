@@ -231,3 +231,43 @@ test "a waiting feed isn't closed, so it doesn't end a run" {
   batch.run(5, units.max_mass)
   expect batch.is_waiting() and batch.time == 5
 }
+
+// A cold batch that's been fed to its limit, and whose jacket is then held back.
+fn held_back() -> Batch {
+  var batch = feeding(cold, 50_000)
+  batch.run(600)
+  batch.set_auto(true)
+  batch.set_jacket(60_000)
+  batch.run(60)
+  expect batch.forecast() == 100_000 and not batch.controller.is_quenched()
+  batch
+}
+
+test "with the mode on, warming a loaded batch lets all of it react" {
+  var batch = held_back()
+  batch.run(86_400)
+  expect batch.vessel.reacted == batch.controller.fed and not batch.controller.is_quenched()
+}
+
+test "turning the mode off under a jacket that's held back quenches the batch a second later" {
+  var batch = held_back()
+  batch.set_auto(false)
+  expect not batch.controller.is_quenched()
+  batch.run(1)
+  expect batch.controller.quenched_at == 661
+}
+
+test "a quenched batch's jacket isn't held back" {
+  var batch = held_back()
+  batch.quench()
+  batch.run(86_400)
+  expect batch.temperature() == 59_999
+}
+
+test "the second's feed has the room first, and the jacket gets what's left" {
+  var batch = feeding(recipe.standard, 7_999_999)
+  batch.set_auto(true)
+  batch.set_jacket(100_000)
+  batch.run(1)
+  expect (batch.controller.fed, batch.controller.removed) == (7_999_999, -2_000)
+}

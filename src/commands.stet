@@ -86,10 +86,10 @@ pub fn apply(edit batch: Batch, command: Command) fails Refusal {
   claim fails == must_refuse(old batch, command)
 
   // The next claims are about harm, and cover any command that's added later.
-  // A batch isn't quenched while it could survive, unless that was the command.
+  // A batch isn't quenched while it could survive or has the mode on, unless that was the command.
   claim if command is not :quench
       and batch.controller.quenched_at != old batch.controller.quenched_at {
-    batch.time > old batch.time and batch.needed_its_quench()
+    batch.time > old batch.time and batch.needed_its_quench() and not old batch.is_auto
   }
 
   // A closed feed stays closed, and adds nothing, until the command to open it.

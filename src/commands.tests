@@ -43,6 +43,29 @@ fn expect_safe(batch: Batch, fed: Int) {
   if batch.stirrer == 0 { expect batch.next_dose() == 0 }
 }
 
+// Runs a second, beside a twin that has the mode off. The mode may change the second only if the
+// twin is quenched in it, and then by no more than it has to.
+fn run_beside_twin(edit batch: Batch) {
+  before = copy batch
+  var twin = copy batch
+  apply(edit twin, :auto(false))
+  apply(edit twin, :run_for(1, none))
+  apply(edit batch, :run_for(1, none))
+
+  expect batch.controller.fed == twin.controller.fed
+  if batch.is_auto {
+    expect batch.controller.quenched_at == before.controller.quenched_at
+  }
+
+  if twin.controller.quenched_at == batch.controller.quenched_at {
+    expect (batch.vessel, batch.controller) == (twin.vessel, twin.controller)
+  } else {
+    expect twin.controller.removed < batch.controller.removed <= before.controller.removed
+    expect batch.vessel.heat + batch.vessel.unreacted() * batch.recipe.heat
+      == batch.recipe.capacity * batch.recipe.limit
+  }
+}
+
 fn try_steps(recipe: Recipe, steps: [Step]) {
   var batch = Batch(recipe), fed = 0
   apply(edit batch, :stir(100))
@@ -51,7 +74,7 @@ fn try_steps(recipe: Recipe, steps: [Step]) {
     if step is :wait(seconds) {
       for _ in 0..seconds {
         fed += batch.next_dose()
-        apply(edit batch, :run_for(1, none))
+        run_beside_twin(edit batch)
         expect_safe(batch, fed)
       }
 
@@ -86,6 +109,11 @@ test "the rules hold for a batch that's been fed nearly to its limit" (
 ) {
   loading: List<Step> = [:auto(is_auto), :feed_at(200_000), :wait(if is_cold { 95 } else { 40 })]
   try_steps(Recipe { ..recipe.standard, start: if is_cold { 0 } else { 60_000 } }, loading + steps)
+}
+
+test "the rules hold for a cold start whose jacket is held back" (steps: List<Step>) {
+  loading: List<Step> = [:auto(true), :jacket_at(60_000), :feed_at(100_000), :wait(160)]
+  try_steps(Recipe { ..recipe.standard, start: 20_000 }, loading + steps)
 }
 
 test "the rules hold at the ends of every range" {

@@ -86,6 +86,28 @@ pub fn Controller.must_quench(self, recipe: Recipe) -> Bool {
   not @is_quenched() and @forecast(recipe) > recipe.limit
 }
 
+// The heat to remove where the jacket would remove `wanted`. Warming, which is negative, is cut to
+// what the batch has room for.
+pub fn Controller.hold_back(self, recipe: Recipe, wanted: Energy) -> Energy {
+  proved require @is_quenched() or not @would_pass_limit(recipe, 0)
+
+  // It only ever gives less heat, and then a millijoule more would have passed the limit.
+  claim wanted <= result <= max(wanted, 0)
+  claim if @is_quenched() {
+    result == wanted
+  } else {
+    @fed * recipe.heat - @removed - result <= recipe.capacity * (recipe.limit - recipe.start)
+  }
+
+  claim if result != wanted {
+    @fed * recipe.heat - @removed - result == recipe.capacity * (recipe.limit - recipe.start)
+  }
+
+  if @is_quenched() { return wanted }
+  room = recipe.capacity * (recipe.limit - recipe.start) - @unremoved_heat(recipe)
+  max(wanted, -room)
+}
+
 // Within the margin, the feed slows in proportion to the room that's left below the limit.
 fn slowed_rate(rate: PositiveMass, room: Int, margin: Degrees) -> PositiveMass {
   // It's the least that's both in proportion and a tenth of the rate, and never more than the rate.

@@ -29,3 +29,15 @@ test "the feed slows to no less than a tenth, even if the margin doesn't divide 
   nearly_hot = Recipe { ..recipe.standard, start: 99_950, margin: 1_009 }
   expect Controller {}.pace(nearly_hot, 10_000) == :slowed(1_000)
 }
+
+test "warming is held back to the millijoule, and cooling never is" {
+  // One more milligram would bring the forecast to the limit, so there's room for 2 J.
+  var controller = Controller { fed: 7_999_999 }
+  (wanted, given) = each((-2_001, -2_000), (-2_000, -2_000), (-1_999, -1_999), (0, 0), (9, 9))
+  expect controller.hold_back(recipe.standard, wanted) == given
+
+  controller.record_quench(0)
+  expect controller.hold_back(recipe.standard, wanted) == wanted
+}
+
+expect Controller { fed: 8_000_000 }.hold_back(recipe.standard, -1) == 0

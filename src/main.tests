@@ -231,7 +231,28 @@ test "UNTIL lets no time pass if it's met, and isn't met while the feed is open"
   })
 }
 
-test "a cold start that's left to itself is quenched, which ends its run" {
+test "a cold start runs from end to end, through a restart" {
+  with_server(() => {
+    _ = send_all("before", ["NEW d start=20", "AUTO d ON", "STIR d 100", "JACKET d 60"])
+    waiting = send_all("before", ["FEED d 100", "RUN d TO 200"])
+    expect waiting
+      == "OK time=200 temp=46.867 forecast=100.000 limit=100.000 unreacted=10626.600 "
+        + "possible_layer=0.000 fed=12677.970 stock=27322.030 removed=-6644060.000 stirrer=100 "
+        + "jacket=60.000 quenched_at=none auto=on feed=waiting"
+
+    power_loss()
+    start([])
+    expect send("after", "STATUS d") == waiting
+
+    ended = send("after", "RUN d TO 20000 UNTIL 100")
+    expect_fields(ended, "time=1314 temp=96.500 unreacted=84.686 fed=40000.000")
+    expect_fields(ended, "removed=49230629.500 quenched_at=none")
+    expect ended.ends_with(" feed=closed cause=complete since=1312")
+    expect send("after", "RUN d TO 20000 UNTIL 100") == ended
+  })
+}
+
+test "with the mode off, the same start is quenched, which ends its run" {
   with_server(() => {
     _ = send_all("client", ["NEW e start=20", "STIR e 100", "JACKET e 60", "FEED e 100"])
     expect_fields(

@@ -1,7 +1,9 @@
 // What really happens inside the vessel. Nothing here knows about the limit.
 import server/store
 import ./recipe { Recipe }
-import ./units { Energy, Mass, Speed, Temperature, max_mass, max_temperature, min_temperature }
+import ./units {
+  Energy, Mass, Speed, Temperature, max_energy, max_mass, max_temperature, min_temperature,
+}
 
 const half_life_temperature = 25_000
 
@@ -70,7 +72,7 @@ pub spec fn heat_removed(recipe: Recipe, speed: Speed, jacket: Temperature, heat
   if difference < 0 { -flow } else { flow }
 }
 
-// This and the next two methods each simulate one second.
+// This and the next method each simulate one second.
 pub fn Vessel.stir(edit self, recipe: Recipe, speed: Speed) {
   proved require @total() <= max_mass
 
@@ -94,22 +96,25 @@ pub fn Vessel.react(edit self, recipe: Recipe, speed: Speed) {
   @heat += amount * recipe.heat
 }
 
-// Returns the heat that the jacket removed, which is negative if it warmed the batch.
-pub fn Vessel.cool(edit self, recipe: Recipe, speed: Speed, jacket: Temperature) -> Energy {
+// The heat that the jacket would remove in a second, which is negative if it would warm the batch.
+pub fn Vessel.cooling(self, recipe: Recipe, speed: Speed, jacket: Temperature) -> Energy {
   proved require @has_temperature(recipe)
 
   // The batch moves toward the jacket's temperature, and never past it.
   spec level = recipe.capacity * jacket
-  claim min(old @heat, level) <= @heat <= max(old @heat, level)
-  claim result == old @heat - @heat
-  claim result == heat_removed(recipe, speed, jacket, old @heat)
+  claim min(@heat, level) <= @heat - result <= max(@heat, level)
+  claim result == heat_removed(recipe, speed, jacket, @heat)
 
   // Rounding toward zero keeps the batch from passing the jacket's temperature.
   difference = (@heat - recipe.capacity * jacket) / recipe.capacity
   flow = jacket_flow(recipe, speed, difference.abs())
-  removed = if difference < 0 { -flow } else { flow }
+  if difference < 0 { -flow } else { flow }
+}
+
+pub fn Vessel.cool(edit self, removed: Energy) {
+  proved require (@heat - removed).abs() <= max_energy
+
   @heat -= removed
-  removed
 }
 
 // The mJ that cross the jacket in a second, rounded up, when it's `gap` m°C from the batch.

@@ -64,15 +64,16 @@ test "the jacket cools or warms by the difference, and less without stirring" {
   (speed, jacket, removed) =
     each((100, 50_000, 15_000_000), (0, 50_000, 3_000_000), (100, 70_000, -15_000_000))
   var vessel = Vessel(recipe.standard)
-  expect vessel.cool(recipe.standard, speed, jacket) == removed
+  expect vessel.cooling(recipe.standard, speed, jacket) == removed
+  vessel.cool(removed)
   expect vessel.heat == 400_000 * 60_000 - removed
 }
 
 test "the jacket's effect rises evenly with every step of the stirrer, however weak it is" {
   (cooling, unstirred, step) = each((1_500, 3_000_000, 120_000), (1, 2_000, 80))
   for speed in 0..=100 {
-    var vessel = Vessel(recipe.standard)
-    removed = vessel.cool(Recipe { ..recipe.standard, cooling }, speed, 50_000)
+    vessel = Vessel(recipe.standard)
+    removed = vessel.cooling(Recipe { ..recipe.standard, cooling }, speed, 50_000)
     expect removed == unstirred + step * speed
   }
 }
