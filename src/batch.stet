@@ -1,8 +1,11 @@
 // A vessel, its controller and their settings. Only this module can change a batch.
+part batch_v1
+
 import server/store
 import ./controller { Controller, Pace }
 import ./recipe { PositiveMass, Recipe }
 import ./refusal { Refusal }
+import ./summary { Peak, Summary }
 import ./units { Mass, Speed, Temperature, max_mass, min_temperature }
 import ./vessel { Vessel, amount_reacting, heat_removed }
 
@@ -41,6 +44,7 @@ pub type Batch {
   pub readonly vessel: Vessel,
   pub readonly controller: Controller,
   pub readonly is_auto: Bool = false,  // whether the limit delays the batch, and doesn't end it
+  pub readonly summary: Summary,
 }
   // Every milligram that was fed is somewhere in the vessel, and none came from anywhere else.
   claim @controller.fed == @vessel.layer + @vessel.mixed + @vessel.reacted + @vessel.quenched
@@ -73,6 +77,12 @@ pub type Batch {
   claim every method {
     if old @vessel.layer > 0 and @stirrer > old @stirrer { @stirrer <= 30 }
   }
+
+  // The summary shows no less than the status does, and never less than it has.
+  claim Temperature.of(@vessel.temperature(@recipe)) is some(temperature)
+    and @summary.covers(@controller.readings(@recipe, temperature))
+  claim every method { @summary.carries_on(old @summary) }
+  claim every method except [run, tick] { @summary == old @summary }
 
   // Totals only grow, and feed goes in only as time passes with the valve open.
   claim every method {
@@ -125,8 +135,6 @@ pub type Batch {
     }
   }
 
-pub Batch is store.Row
-
 // Whether what was quenched would have taken the batch past its limit, had it reacted uncooled.
 pub spec fn Batch.needed_its_quench(self) -> Bool {
   @vessel.heat + @vessel.quenched * @recipe.heat > @recipe.capacity * @recipe.limit
@@ -138,15 +146,28 @@ pub fn Batch.new(recipe: Recipe) -> Batch {
     and result.stirrer == 0
     and result.jacket == recipe.start
   claim result.controller.fed == 0 and result.controller.quenched_at is none and not result.is_auto
+  claim result.has_new_summary()
 
-  Batch { recipe, jacket: recipe.start, vessel: Vessel(recipe), controller: Controller() }
+  controller = Controller()
+  summary = Summary(0, controller.readings(recipe, recipe.start))
+  Batch { recipe, jacket: recipe.start, vessel: Vessel(recipe), controller, summary }
+}
+
+// Whether the summary covers just the present second.
+pub spec fn Batch.has_new_summary(self) -> Bool {
+  @summary.from == @time
+    and @summary.temperature == Peak { value: @temperature(), at: @time }
+    and @summary.forecast == Peak { value: @forecast(), at: @time }
+    and @summary.unreacted == Peak { value: @estimate(), at: @time }
+    and @summary.waited == 0
+    and @summary.held_back == 0
 }
 
 // ## Readings
 
 pub fn Batch.temperature(self) -> Int {
   claim result * @recipe.capacity <= @vessel.heat < (result + 1) * @recipe.capacity
-  claim result <= @recipe.limit
+  claim result <= @recipe.limit and result <= @summary.temperature.value
 
   @vessel.temperature(@recipe)
 }
@@ -155,6 +176,7 @@ pub fn Batch.estimate(self) -> Int {
   // It's never too low, and is too high by at most 1 mg plus what would warm the batch by 1 m°C.
   spec excess = result - (@vessel.layer + @vessel.mixed)
   claim excess >= 0 and (excess - 1) * @recipe.heat < @recipe.capacity
+  claim result <= @summary.unreacted.value
 
   @controller.unreacted(@recipe, @temperature())
 }
@@ -166,9 +188,9 @@ spec fn Batch.runaway_temperature(self) -> Int {
 
 pub fn Batch.forecast(self) -> Int {
   claim @runaway_temperature() <= result <= @runaway_temperature() + 1
-  claim result <= @recipe.limit
+  claim result <= @recipe.limit and result <= @summary.forecast.value
 
-  if @controller.is_quenched() { @temperature() } else { @controller.forecast(@recipe) }
+  @controller.readings(@recipe, @temperature()).forecast
 }
 
 // The ingredient that's still to be fed.
@@ -420,7 +442,15 @@ fn Batch.tick(edit self) {
     }
   }
 
+  // The summary takes in what a status shows once the second is over, and counts its delays.
+  claim @summary.temperature.follows(old @summary.temperature, @time, @temperature())
+  claim @summary.forecast.follows(old @summary.forecast, @time, @forecast())
+  claim @summary.unreacted.follows(old @summary.unreacted, @time, @estimate())
+  claim @summary.waited == old @summary.waited + if (old self).is_waiting() { 1 } else { 0 }
+  claim @summary.held_back == old @summary.held_back + if is_held { 1 } else { 0 }
+
   dose = @next_dose()
+  if dose == 0 and @is_waiting() { @summary.waited += 1 }
   @vessel.pour(dose)
   @controller.record_feed(dose)
 
@@ -430,6 +460,7 @@ fn Batch.tick(edit self) {
   if @jacket is some(jacket) {
     wanted = @vessel.cooling(@recipe, @stirrer, jacket)
     removed = if @is_auto { @controller.hold_back(@recipe, wanted) } else { wanted }
+    if removed != wanted { @summary.held_back += 1 }
     @vessel.cool(removed)
     @controller.record_cooling(removed)
   }
@@ -445,6 +476,7 @@ fn Batch.tick(edit self) {
     quench_parts(edit @feed, edit @vessel, edit @controller, @time)
   }
 
+  @summary.record(@time, @controller.readings(@recipe, @vessel.temperature(@recipe)))
   if @stock() == 0 { @feed.shut(:complete, @time) }
   if not @is_auto and @is_waiting() { @feed.shut(:limit, @time) }
 }

@@ -1,5 +1,6 @@
 // Gives a batch any commands, and checks the rules from outside after each one and each second.
 import ./recipe { Recipe }
+import ./summary { Peak }
 
 type Seconds = Int where 0 <= it <= 200
 
@@ -52,6 +53,11 @@ fn run_beside_twin(edit batch: Batch) {
   apply(edit twin, :run_for(1, none))
   apply(edit batch, :run_for(1, none))
 
+  was_waiting = before.feed is :open(_) and batch.controller.fed == before.controller.fed
+  was_held_back = batch.controller.removed != twin.controller.removed
+  expect batch.summary.waited - before.summary.waited == if was_waiting { 1 } else { 0 }
+  expect batch.summary.held_back - before.summary.held_back == if was_held_back { 1 } else { 0 }
+
   expect batch.controller.fed == twin.controller.fed
   if batch.is_auto {
     expect batch.controller.quenched_at == before.controller.quenched_at
@@ -66,8 +72,26 @@ fn run_beside_twin(edit batch: Batch) {
   }
 }
 
+// What a client would have from asking for the status after every command and every second.
+data Sample { time: Size, temperature: Int, forecast: Int, unreacted: Int }
+
+fn sample(batch: Batch) -> Sample {
+  Sample {
+    time: batch.time,
+    temperature: batch.temperature(),
+    forecast: batch.forecast(),
+    unreacted: batch.estimate(),
+  }
+}
+
+fn highest(samples: [Sample], reading: fn(Sample) -> Int) -> Peak? {
+  value = try samples.map(reading).max()
+  Peak { value, at: (try samples.first_where(seen => reading(seen) == value)).time }
+}
+
 fn try_steps(recipe: Recipe, steps: [Step]) {
   var batch = Batch(recipe), fed = 0
+  var samples: List<Sample> = [sample(batch)]
   apply(edit batch, :stir(100))
   for step in steps {
     before = copy batch
@@ -76,6 +100,7 @@ fn try_steps(recipe: Recipe, steps: [Step]) {
         fed += batch.next_dose()
         run_beside_twin(edit batch)
         expect_safe(batch, fed)
+        samples.push(sample(batch))
       }
 
       // Pausing after every second gives the same batch as not pausing at all.
@@ -85,9 +110,15 @@ fn try_steps(recipe: Recipe, steps: [Step]) {
     } else if command_for(step, recipe) is some(command) {
       apply(edit batch, command) catch _ { expect batch == before }
       expect_safe(batch, fed)
+      samples.push(sample(batch))
       if before.vessel.layer > 0 { expect batch.stirrer <= max(before.stirrer, 30) }
     }
   }
+
+  expect batch.summary.from == 0
+  expect batch.summary.temperature == highest(samples, seen => seen.temperature)
+  expect batch.summary.forecast == highest(samples, seen => seen.forecast)
+  expect batch.summary.unreacted == highest(samples, seen => seen.unreacted)
 
   // Whatever came before, the batch survives a cooling failure, and gets no hotter than forecast.
   forecast = batch.forecast()

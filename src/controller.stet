@@ -2,6 +2,7 @@
 // the thermometer. It can't see inside the vessel, and knows nothing of how fast the reaction goes.
 import server/store
 import ./recipe { Degrees, PositiveMass, Recipe }
+import ./summary { Readings }
 import ./units { Energy, Mass, Speed, Temperature, max_energy, max_mass }
 
 // The feed never slows to less than one part in this many. If even that builds up, it's stopped.
@@ -80,6 +81,15 @@ pub fn Controller.forecast(self, recipe: Recipe) -> Int {
   claim (result > recipe.limit) == @would_pass_limit(recipe, 0)
 
   recipe.start + @unremoved_heat(recipe).ceil_div(recipe.capacity)
+}
+
+// A quenched batch has no heat left to release, so its forecast is its temperature.
+pub fn Controller.readings(self, recipe: Recipe, temperature: Temperature) -> Readings {
+  Readings {
+    temperature,
+    forecast: if @is_quenched() { temperature } else { @forecast(recipe) },
+    unreacted: @unreacted(recipe, temperature),
+  }
 }
 
 pub fn Controller.must_quench(self, recipe: Recipe) -> Bool {

@@ -220,6 +220,10 @@ test "vessels are listed, run apart, and can be dropped" {
 test "UNTIL lets no time pass if it's met, and isn't met while the feed is open" {
   with_server(() => {
     expect_fields(send_all("client", ["NEW q", "RUN q FOR 50 UNTIL 0"]), "time=0")
+    expect_fields(
+      send("client", "SUMMARY q"),
+      "max_temp=60.000 max_temp_at=0 max_unreacted=0.000 max_unreacted_at=0",
+    )
     expect send("client", "RUN q TO 86401 UNTIL 0").starts_with("ERR bad")
 
     fed = send_all("client", ["STIR q 100", "FEED q 20", "RUN q FOR 50 UNTIL 40000"])
@@ -249,6 +253,9 @@ test "a cold start runs from end to end, through a restart" {
     expect_fields(ended, "removed=49230629.500 quenched_at=none")
     expect ended.ends_with(" feed=closed cause=complete since=1312")
     expect send("after", "RUN d TO 20000 UNTIL 100") == ended
+    expect send("after", "SUMMARY d")
+      == "OK from=0 max_temp=97.325 max_temp_at=338 max_forecast=100.000 max_forecast_at=150 "
+        + "max_unreacted=11811.225 max_unreacted_at=138 waited=133 held_back=116"
   })
 }
 
@@ -259,6 +266,9 @@ test "with the mode off, the same start is quenched, which ends its run" {
       send("client", "RUN e TO 20000 UNTIL 100"),
       "time=150 unreacted=0.000 quenched_at=150 auto=off feed=closed cause=quench since=150",
     )
+    expect send("client", "SUMMARY e")
+      == "OK from=0 max_temp=41.310 max_temp_at=150 max_forecast=99.886 max_forecast_at=149 "
+        + "max_unreacted=11811.225 max_unreacted_at=138 waited=0 held_back=0"
   })
 }
 
@@ -284,6 +294,10 @@ test "a feed waits, and goes on" {
     expect_fields(
       send("client", "RUN c TO 80000 UNTIL 1000"),
       "time=55435 unreacted=999.986 feed=closed cause=complete since=14759",
+    )
+    expect_fields(
+      send("client", "SUMMARY c"),
+      "max_temp=7.000 max_temp_at=2976 waited=3299 held_back=0",
     )
   })
 }
@@ -324,6 +338,27 @@ test "when one client runs a waiting feed as another turns the mode off, one of 
   })
 }
 
+test "bad requests for the mode, a run's end or a summary change nothing" {
+  with_server(() => {
+    _ = send_all("client", ["NEW a", "STIR a 100", "FEED a 20", "RUN a FOR 50"])
+    before = snapshot("client")
+    for request in ["AUTO a MAYBE", "AUTO a", "RUN a FOR 5 UNTIL"] {
+      expect send("client", request).starts_with("ERR args")
+    }
+
+    for request in ["RUN a FOR 5 UNTIL -1", "RUN a FOR 5 UNTIL 0.0001", "RUN a FOR 86401 UNTIL 5"] {
+      expect send("client", request).starts_with("ERR bad")
+    }
+
+    for request in ["AUTO nobody ON", "SUMMARY nobody"] {
+      expect send("client", request).starts_with("ERR missing")
+    }
+
+    expect snapshot("client") == before
+    expect_fields(send("client", "auto a on"), "auto=on")
+  })
+}
+
 // ## Restarts and faults
 
 // This passes through slowed feed, a layer, a cooling failure and a quench.
@@ -339,6 +374,7 @@ const experiment: List<Text> = [
   "JACKET # 90",
   "RUN # FOR 600",
   "INSIDE #",
+  "SUMMARY #",
 ]
 
 test "an experiment that's restarted after every command matches one that never was" {
@@ -378,7 +414,9 @@ test "whatever fails, a run is saved whole or not at all, and repeating it feeds
 
 // Everything that a client can learn about vessel `a`.
 fn snapshot(connection: Str) -> List<Text> {
-  ["LIST", "STATUS a", "INSIDE a", "RECIPE a"].map(request => send(connection, request))
+  ["LIST", "STATUS a", "SUMMARY a", "INSIDE a", "RECIPE a"].map(
+    request => send(connection, request)
+  )
 }
 
 fn start_feeding() {
@@ -409,6 +447,7 @@ type Order =
   | new
   | drop
   | status
+  | summary
   | inside
   | feed(u16)
   | stir(u8)
@@ -427,6 +466,7 @@ fn request_for(name: Str, order: Order) -> Text {
     :new => "NEW {name} start=0"
     :drop => "DROP {name}"
     :status => "STATUS {name}"
+    :summary => "SUMMARY {name}"
     :inside => "INSIDE {name}"
     :feed(rate) => "FEED {name} {rate}"
     :stir(speed) => "STIR {name} {speed % 101}"
@@ -453,6 +493,8 @@ fn plain_reply(edit batches: Map<Text, Batch>, request: protocol.Request) -> Tex
       " {report.status_line(batch)}"
     }
     :status(name) => " {report.status_line(batches.get(name) else fail Refusal.missing)}"
+    :summary(name) =>
+      " {report.summary_line((batches.get(name) else fail Refusal.missing).summary)}"
     :inside(name) => " {report.inside_line(batches.get(name) else fail Refusal.missing)}"
     :drop(name) => {
       _ = batches.swap_remove(name) else fail Refusal.missing

@@ -9,6 +9,7 @@ pub type Request =
   | new(Name, Recipe)
   | command(Name, Command)
   | status(Name)
+  | summary(Name)
   | inside(Name)
   | recipe(Name)
   | drop(Name)
@@ -24,6 +25,7 @@ table Verb | arguments: Str {
   auto     | "name ON|OFF"
   run      | "name FOR|TO seconds [UNTIL grams]"
   status   | "name"
+  summary  | "name"
   inside   | "name"
   recipe   | "name"
   drop     | "name"
@@ -55,6 +57,7 @@ pub fn parse(line: [u8]) -> Request fails Refusal {
     (:run, [name, how, seconds, word, grams]) if word.equals_no_case_ascii("UNTIL") =>
       :command(parse_name(name), parse_run(how, seconds, grams))
     (:status, [name]) => :status(parse_name(name))
+    (:summary, [name]) => :summary(parse_name(name))
     (:inside, [name]) => :inside(parse_name(name))
     (:recipe, [name]) => :recipe(parse_name(name))
     (:drop, [name]) => :drop(parse_name(name))

@@ -17,7 +17,10 @@ expect parse("jacket a off") == :command("a", :lose_cooling)
 expect parse("RUN a for 60") == :command("a", :run_for(60, none))
 expect parse("RUN a TO 90000") == :command("a", :run_to(90_000, none))
 
-expect parse(each("FEED a", "RUN a 60", "RUN a BY 60", "STATUS a b")) fails :args
+expect parse(
+  each("FEED a", "RUN a 60", "RUN a BY 60", "STATUS a b", "SUMMARY", "SUMMARY a b")
+) fails :args
+
 expect parse("FEED a {each("-1", "0.0001", "nan", "99999999999999999999")}") fails :bad
 expect parse(each("STIR a 101", "JACKET a -50.001", "RUN a FOR 86401", "RUN a TO -1")) fails :bad
 
@@ -95,4 +98,5 @@ test "a recipe's ranges are those in README.md" {
 
 expect usage().starts_with("NEW name [key=value ...]; FEED name grams-per-second; ")
 expect usage().contains("; AUTO name ON|OFF; RUN name FOR|TO seconds [UNTIL grams]; ")
+expect usage().contains("; SUMMARY name; ")
 expect usage().ends_with("; DROP name; LIST; HELP")

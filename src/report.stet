@@ -1,6 +1,7 @@
 // Words the replies, as `key=value` pairs.
 import ./batch { Batch }
 import ./recipe { Recipe }
+import ./summary { Peak, Summary }
 import ./units { thousandths }
 
 // What the controller knows.
@@ -33,6 +34,19 @@ fn feed_words(batch: Batch) -> Text {
     :closed(cause, at) => "feed=closed cause={cause.name} since={at}"
   }
 }
+
+pub fn summary_line(summary: Summary) -> Text {
+  [
+    "from={summary.from}",
+    peak_words("max_temp", summary.temperature),
+    peak_words("max_forecast", summary.forecast),
+    peak_words("max_unreacted", summary.unreacted),
+    "waited={summary.waited}",
+    "held_back={summary.held_back}",
+  ].join(" ")
+}
+
+fn peak_words(key: Str, peak: Peak) -> Text { "{key}={thousandths(peak.value)} {key}_at={peak.at}" }
 
 // Where the ingredient really is, which the controller can't see.
 pub fn inside_line(batch: Batch) -> Text {

@@ -38,6 +38,7 @@ fn carries_on(was: Batch, now: Batch) -> Bool {
     and now.controller.fed >= was.controller.fed
     and now.vessel.reacted >= was.vessel.reacted
     and now.vessel.quenched >= was.vessel.quenched
+    and now.summary.carries_on(was.summary)
     and (was.controller.quenched_at is none
       or now.controller.quenched_at == was.controller.quenched_at)
 }

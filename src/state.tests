@@ -36,6 +36,12 @@ test "a vessel's recipe and its quench are final" {
   expect not is_allowed(batch_after([:quench]), batch_after([]))
 }
 
+test "a vessel's summary can't be lowered" {
+  warmed = batch_after([:jacket(70_000), :run_for(10, none)])
+  steady = batch_after([:run_for(10, none)])
+  expect is_allowed(steady, warmed) and not is_allowed(warmed, steady)
+}
+
 test "the server holds 10,000 vessels, and dropping one makes room" {
   var state = State {}
   for n in 0..10_000 { _ = state.add("{n}", recipe.standard) }

@@ -84,6 +84,7 @@ fn respond(request: Request) -> Text {
       "OK {report.status_line(batch)}"
     }
     :status(name) => "OK {report.status_line(database.state().batch(name))}"
+    :summary(name) => "OK {report.summary_line(database.state().batch(name).summary)}"
     :inside(name) => "OK {report.inside_line(database.state().batch(name))}"
     :recipe(name) => "OK {report.recipe_line(database.state().batch(name).recipe)}"
     :drop(name) => {
