@@ -4,15 +4,17 @@ import os
 import resource
 import socket
 import subprocess
+import tarfile
 import time
 from concurrent.futures import ThreadPoolExecutor
 from decimal import Decimal
+from pathlib import Path
 
 PORT = int(os.environ["PORT"])
 
 
-def start_server(**options):
-    command = [os.environ["PROGRAM"], "--listen", f"127.0.0.1:{PORT}", "--data", "data"]
+def start_server(data="data", **options):
+    command = [os.environ["PROGRAM"], "--listen", f"127.0.0.1:{PORT}", "--data", data]
     server = subprocess.Popen(command, stdout=subprocess.PIPE, **options)
     assert server.stdout.readline().startswith(b"listening on")
     return server
@@ -34,6 +36,46 @@ class Client:
         replies = self.send(*requests)
         assert all(reply.startswith("OK") for reply in replies), replies
         return dict(word.split("=") for word in replies[-1].split()[1:])
+
+
+def has_fields(status, words):
+    return all(status[key] == value for key, value in (word.split("=") for word in words.split()))
+
+
+def carry_on_with_old_vessels():
+    """The program saved these before it had AUTO and SUMMARY, when it was sent:
+
+    NEW o start=5, STIR o 100, FEED o 20, RUN o TO 1500
+    NEW p, STIR p 100, FEED p 20, RUN p TO 50
+    NEW q, STIR q 100, FEED q 20, RUN q TO 50, QUENCH q, JACKET q OFF
+    """
+    client = Client()
+    assert client.send("STATUS o") == [
+        "OK time=1500 temp=6.869 forecast=99.783 limit=100.000 unreacted=18582.709"
+        " possible_layer=0.000 fed=20021.964 stock=19978.036 removed=2130910.500 stirrer=100"
+        " jacket=5.000 quenched_at=none auto=off feed=closed cause=limit since=1470"
+    ]
+    status = client.ok("AUTO o ON", "JACKET o 20", "RUN o FOR 60")
+    assert has_fields(
+        status, "temp=7.549 forecast=100.000 removed=2043928.000 jacket=20.000 quenched_at=none"
+    ), status
+
+    assert has_fields(client.ok("STATUS p"), "auto=off feed=open rate=20.000")
+    client.ok("QUENCH p")
+    assert has_fields(client.ok("STATUS q"), "jacket=off quenched_at=50 auto=off cause=quench")
+
+
+def read_old_vessels_summaries():
+    """p keeps the readings that it had before its quench, and q has only those after."""
+    summaries = Client().send("SUMMARY o", "SUMMARY p", "SUMMARY q")
+    assert summaries == [
+        "OK from=1500 max_temp=7.549 max_temp_at=1560 max_forecast=100.000 max_forecast_at=1505"
+        " max_unreacted=18582.709 max_unreacted_at=1500 waited=0 held_back=56",
+        "OK from=50 max_temp=60.867 max_temp_at=50 max_forecast=64.942 max_forecast_at=50"
+        " max_unreacted=814.913 max_unreacted_at=50 waited=0 held_back=0",
+        "OK from=50 max_temp=60.867 max_temp_at=50 max_forecast=60.867 max_forecast_at=50"
+        " max_unreacted=0.000 max_unreacted_at=50 waited=0 held_back=0",
+    ], summaries
 
 
 def run_the_largest_batch():
@@ -115,8 +157,21 @@ def everything_saved():
     return Client().send("LIST", "STATUS big", "INSIDE big", "STATUS shared", "INSIDE shared")
 
 
-server = start_server()
+with tarfile.open(Path(__file__).parent / "fixtures" / "before-summaries.tar.gz") as archive:
+    archive.extractall("old")
+
+server = start_server("old/data")
 try:
+    carry_on_with_old_vessels()
+    read_old_vessels_summaries()
+    server.kill()
+    server.wait()
+    server = start_server("old/data")
+    read_old_vessels_summaries()
+
+    server.kill()
+    server.wait()
+    server = start_server()
     run_the_largest_batch()
     share_one_vessel()
     pipe_in_a_script()
