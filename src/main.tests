@@ -397,6 +397,29 @@ test "an experiment that's restarted after every command matches one that never 
   })
 }
 
+// This passes through a held-back jacket, a feed that waits and goes on, and a run that stops
+// early.
+test "an unattended run that's split up by restarts matches one that never was" {
+  with_server(() => {
+    for name in ["steady", "shaken"] {
+      _ = send_all("client", ["NEW {name} start=20", "AUTO {name} ON", "STIR {name} 100"])
+      _ = send_all("client", ["JACKET {name} 60", "FEED {name} 100"])
+    }
+
+    expected = ["RUN steady TO 20000 UNTIL 100", "SUMMARY steady"].map(line => send("client", line))
+    var connection = "client"
+    for time in [149, 150, 151, 200, 283, 1_312, 1_313] {
+      expect_fields(send(connection, "RUN shaken TO {time} UNTIL 100"), "time={time}")
+      power_loss()
+      start([])
+      connection = "after-{time}"
+    }
+
+    expect ["RUN shaken FOR 9 UNTIL 100", "SUMMARY shaken"].map(line => send(connection, line))
+      == expected
+  })
+}
+
 // This runs many times, each with a different fault: a crash, a power loss, a full disk or a failed
 // sync, at each write and sync in turn.
 test "whatever fails, a run is saved whole or not at all, and repeating it feeds nothing twice" {

@@ -87,6 +87,21 @@ def run_the_largest_batch():
     assert client.ok("INSIDE big")["reacted"] == "10000000.000"
 
 
+def run_the_largest_cold_start():
+    """The feed and the jacket are both at their limits, in the longest runs."""
+    client = Client()
+    client.ok("NEW cold charge=10000000 heat=20000 capacity=100000000 cooling=100000000 limit=400"
+              " mixing=10000000 start=-50 doubling=100 half_life=100000", "AUTO cold ON",
+              "STIR cold 100", "FEED cold 10000", "RUN cold FOR 600", "JACKET cold 300")
+    status = client.ok(*["RUN cold FOR 86400 UNTIL 10000000"] * 10)
+    assert has_fields(status, "fed=10000000.000 quenched_at=none cause=complete"), status
+    assert status["time"] == status["since"], status
+
+    summary = client.ok("SUMMARY cold")
+    assert summary["max_forecast"] == "400.000", summary
+    assert int(summary["waited"]) > 0 and int(summary["held_back"]) > 0, summary
+
+
 def share_one_vessel():
     Client().ok("NEW shared", "STIR shared 100", "FEED shared 1.001")
     with ThreadPoolExecutor(100) as pool:
@@ -105,7 +120,7 @@ def pipe_in_a_script():
 
 def fill_the_server():
     """Adds vessels with the longest names, until there are 10,000."""
-    names = [f"{n:032}" for n in range(10_000 - 2)]
+    names = [f"{n:032}" for n in range(10_000 - 3)]
     with ThreadPoolExecutor(100) as pool:
         list(pool.map(lambda i: Client().ok(*(f"NEW {name}" for name in names[i::100])), range(100)))
     assert Client().send("NEW extra")[0].startswith("ERR full")
@@ -154,7 +169,8 @@ def take_every_connection():
 
 
 def everything_saved():
-    return Client().send("LIST", "STATUS big", "INSIDE big", "STATUS shared", "INSIDE shared")
+    return Client().send("LIST", "STATUS big", "INSIDE big", "STATUS cold", "SUMMARY cold",
+                         "STATUS shared", "INSIDE shared")
 
 
 with tarfile.open(Path(__file__).parent / "fixtures" / "before-summaries.tar.gz") as archive:
@@ -173,6 +189,7 @@ try:
     server.wait()
     server = start_server()
     run_the_largest_batch()
+    run_the_largest_cold_start()
     share_one_vessel()
     pipe_in_a_script()
     fill_the_server()
