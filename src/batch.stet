@@ -330,6 +330,8 @@ fn quench_parts(edit feed: Feed, edit vessel: Vessel, edit controller: Controlle
 
 // Whether a run that's to go on until only `until` mg are unreacted has got there.
 pub fn Batch.is_finished(self, until: Mass?) -> Bool {
+  claim result == (@feed is not :open(_) and until is some(amount) and @estimate() <= amount)
+
   until is some(most) and @feed is :closed(_, _) and @estimate() <= most
 }
 
@@ -377,6 +379,13 @@ spec fn Batch.is_below_jacket(self) -> Bool {
 
 pub spec fn after_seconds(batch: Batch, seconds: Int) -> Batch {
   if seconds <= 0 { batch } else { after_a_second(after_seconds(batch, seconds - 1)) }
+}
+
+// A batch, with its mode, its feed and its summary, is the same however a run is split up.
+pub proof fn runs_add_up(batch: Batch, first: Size, second: Size) {
+  claim after_seconds(after_seconds(batch, first), second) == after_seconds(batch, first + second)
+
+  if second > 0 { runs_add_up(batch, first, second - 1) }
 }
 
 fn after_a_second(batch: Batch) -> Batch {

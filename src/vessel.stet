@@ -113,6 +113,7 @@ pub fn Vessel.cooling(self, recipe: Recipe, speed: Speed, jacket: Temperature) -
 
 pub fn Vessel.cool(edit self, removed: Energy) {
   proved require (@heat - removed).abs() <= max_energy
+  claim removed == old @heat - @heat
 
   @heat -= removed
 }
