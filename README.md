@@ -8,6 +8,9 @@ failure would bring, and:
 - **stops** it if the next second's feed would take the forecast past the limit, and
 - **quenches** the batch if the forecast passes the limit anyway, because the jacket warmed it.
 
+With `AUTO` on, the feed waits where it would have been stopped, and the jacket is held back where
+the batch would have been quenched, so a batch can run to its end unattended.
+
 It's a simple model for exploring, and not for running a real plant. NOTES.md lists what it assumes.
 
 ## Running it
@@ -35,6 +38,26 @@ of ingredient while its thermometer hardly moves, and then loses its cooling (`�
     RUN a FOR 3600
     OK time=5100 temp=99.782 forecast=99.783 …
 
+Here a cold start is warmed and fed at once, and runs to its end. With `AUTO` off, it would be
+quenched at second 150.
+
+    NEW d start=20
+    OK time=0 temp=20.000 …
+    AUTO d ON
+    OK … auto=on feed=closed cause=command since=0
+    STIR d 100
+    OK … stirrer=100 …
+    JACKET d 60
+    OK … jacket=60.000 …
+    FEED d 100
+    OK … feed=open rate=100.000
+    RUN d TO 200
+    OK time=200 temp=46.867 forecast=100.000 … auto=on feed=waiting
+    RUN d TO 20000 UNTIL 100
+    OK time=1314 temp=96.500 … unreacted=84.686 … feed=closed cause=complete since=1312
+    SUMMARY d
+    OK from=0 max_temp=97.325 max_temp_at=338 max_forecast=100.000 … waited=133 held_back=116
+
 ## The protocol
 A request is one line, and so is its reply: `OK …`, or `ERR word explanation` (src/refusal.stet lists
 the words). Units are grams, °C, joules and seconds, and grams and degrees take up to three decimals.
@@ -48,15 +71,28 @@ A name is 1 to 32 of `a-z`, `0-9`, `-` and `_`.
 | `STIR name percent` | Sets the stirrer, from 0 to 100. While there may be a layer, it can't be turned up past 30 |
 | `JACKET name degrees` | Sets the jacket, from -50 to the limit. `OFF` in place of degrees is a total cooling failure |
 | `QUENCH name` | Destroys what hasn't reacted, and ends the feed for good |
+| `AUTO name ON`, `AUTO name OFF` | Switches the mode in which the feed waits and the jacket is held back. It begins off |
 | `RUN name FOR seconds`, `RUN name TO second` | Moves the vessel's clock, by up to 86,400 s. Nothing else does |
+| `RUN … UNTIL grams` | Either run, but it stops as soon as the feed is closed and `unreacted` is at most that, from 0 to 10^7 |
 | `STATUS name` | What the controller knows. It's also the reply to each request above |
+| `SUMMARY name` | The worst that a status would have shown, and how long the batch was delayed |
 | `INSIDE name` | Where the ingredient really is: `layer`, `mixed`, `reacted` and `quenched` |
 | `RECIPE name`, `DROP name`, `LIST`, `HELP` | Show a recipe, delete a vessel, name the vessels, list the requests |
 
 A status has `time`, `temp`, `forecast`, `limit`, the estimates `unreacted` and `possible_layer`, the
-totals `fed`, `stock` (still to feed) and `removed` (joules), `stirrer`, `jacket` and `quenched_at`.
-It ends with `feed=open` or `feed=slowed` and the next second's `rate`, or with `feed=closed`, its
-`cause` (`command`, `complete`, `limit`, `stirrer`, `cooling` or `quench`) and `since`.
+totals `fed`, `stock` (still to feed) and `removed` (joules), `stirrer`, `jacket`, `quenched_at` and `auto`.
+It ends with `feed=open` or `feed=slowed` and the next second's `rate`, with just `feed=waiting`, or
+with `feed=closed`, its `cause` (`command`, `complete`, `limit`, `stirrer`, `cooling` or `quench`) and
+`since`. While the jacket is held back, `jacket` is still its setting, and `removed` is what crossed.
+
+A summary has `max_temp`, `max_forecast` and `max_unreacted`, each followed by the first second that
+showed it, as in `max_temp_at`. `waited` counts the seconds that began with the feed waiting, and
+`held_back` those in which the jacket gave less heat than it would have. It covers the seconds from
+`from` on. That's 0, unless the vessel was saved before there were summaries. Once this program has
+opened such a data folder, going back to the earlier one takes a backup.
+
+Give `UNTIL` a little more than 0. The thermometer's rounding can keep `unreacted` up to 0.2 g too high
+for good in the standard recipe, and a run that never gets down to its amount takes all of its seconds.
 
 A command is on disk before its `OK`, and a refused one changes nothing. After `ERR down` or no reply
 it may or may not have happened, so use `RUN … TO`, which is safe to repeat. The server closes the
@@ -84,33 +120,46 @@ These are proved of a batch, for every recipe and any sequence of commands:
   account of the limit only if a second of it would.
 - Within the margin, the feed slows in proportion to the room that's left, to no less than a tenth,
   though the last of the charge may be less.
+- With `AUTO` on, the limit never closes the feed. It waits, keeping its rate, in just the seconds whose
+  slowed dose would pass the limit. `AUTO name OFF` closes a waiting feed, and no other.
+- With `AUTO` on, the jacket is held back only if its warming would pass the limit, and then gives all
+  the heat that fits. Cooling, and a quenched batch's jacket, are never held back.
 - The batch never passes its limit, and wouldn't if all that's really unreacted reacted with no cooling.
 - The estimate is never below what's really unreacted, and is over by at most 1 mg plus what would warm
   the batch by 0.001 °C. The forecast is that worst temperature, or 0.001 °C more.
 - The feed is closed whenever the stirrer is stopped, the cooling is off or the batch is quenched. A
-  closed feed adds nothing, and stays closed, with its first cause, until the next `FEED`. An open one
-  closes only for the cause that it then shows.
+  closed feed adds nothing, and stays closed, with its first cause, until the next `FEED`. An open or
+  waiting one closes only for the cause that it then shows.
 - The stirrer is never turned up past 30% over a layer. The possible layer that holds it back shrinks
   as fast as the stirrer mixes.
 - What was fed equals layer + mixed + reacted + quenched, to the milligram, and never exceeds the charge.
-- Only `QUENCH` and `RUN` can quench a batch. A run does so only in a second when the jacket warmed the
-  batch, and only if a cooling failure would then have passed the limit. A quench is final.
+- Only `QUENCH` and `RUN` can quench a batch. A run does so only with `AUTO` off, in a second when the
+  jacket warmed the batch, and only if a cooling failure would then have passed the limit. A quench is
+  final.
 - A command sets what it names, and changes no other setting, except to close the feed. One that's
-  refused changes nothing. `FEED name 0`, `STIR name 0`, `JACKET name OFF`, `QUENCH` and `RUN … FOR`
-  are never refused by a batch, and the others only for the reasons in `must_refuse` (src/commands.stet).
-- A run is just its seconds, one after another. In each, the feed lands, is stirred, reacts and is
-  cooled, in that order. Mixing, settling and the jacket go at the rates in NOTES.md, and the jacket's
-  effect rises evenly with the stirrer's speed.
+  refused changes nothing. `FEED name 0`, `STIR name 0`, `JACKET name OFF`, `QUENCH`, `AUTO` and
+  `RUN … FOR` are never refused by a batch, and the others only for the reasons in `must_refuse`
+  (src/commands.stet).
+- A run is just its seconds, one after another, however it's split up. In each, the feed lands, is
+  stirred, reacts and is cooled, in that order. Mixing, settling and a jacket that isn't held back go at
+  the rates in NOTES.md, and the jacket's effect rises evenly with the stirrer's speed.
+- A run stops early only for `UNTIL`, at the first second when the feed is closed and the estimate is
+  at most that amount.
+- The summary never shows less than the present readings, or than it has before. Each second raises a
+  maximum just to a higher reading, with that second as its time, and adds to `waited` and `held_back`
+  just if the feed waited or the jacket was held back. Nothing else changes it.
+- A vessel that was saved before there were summaries keeps all that it had. Its mode is off, and its
+  summary begins at its time and readings. Reading it from the earlier program's files is only tested.
 
 These are proved of the server, from a request that has been parsed, and trusting the store's library:
 - `NEW`, `DROP` and each command are carried out once, as was asked, on the vessel that they name.
   None counts as done unless the store has reported it saved.
-- Short of dropping a vessel, no change alters its recipe, undoes its quench, or lowers its clock or
-  what was fed, reacted or quenched. That's also checked at each save.
+- Short of dropping a vessel, no change alters its recipe, undoes its quench, or lowers its clock, its
+  summary or what was fed, reacted or quenched. That's also checked at each save.
 
-Numbers are proved to stay in range, but for two that are checked at run time, where a failure would
-undo the command: the amount that reacts, which is worked out in floats, and a clock that reaches
-2^56 seconds.
+Numbers are proved to stay in range, but for two kinds that are checked at run time, where a failure
+would undo the command: the amount that reacts, which is worked out in floats, and a clock or a
+summary's count that reaches 2^56 seconds.
 
 The rest is only tested:
 - How much reacts in a second. It's proved only to be from 1 mg to all that's mixed. Tests compare it
@@ -124,5 +173,6 @@ The rest is only tested:
 
 ## The code
 In src/, vessel.stet is the physics, controller.stet sees only the instruments, and batch.stet joins
-them under the rules. protocol.stet, commands.stet and report.stet turn a line into a reply, state.stet
-has what's saved, and talk.stet serves a connection.
+them under the rules, keeping summary.stet's record as it goes. protocol.stet, commands.stet and
+report.stet turn a line into a reply, state.stet has what's saved, batch_v1.stet reads older vessels,
+and talk.stet serves a connection.
