@@ -1,12 +1,16 @@
 # Notes
 
 ## Open questions about the spec
-- **Is a run refused when its `UNTIL` is already met?** Here it is, if it would be without `UNTIL`: a
-  `RUN … TO` a second that's past, or more than a day ahead, gets its `ERR` and not the status. The
-  ticket's "otherwise" could also mean that such a run is never refused. No time passes either way.
+- **Is `ERR limit` right for a portion that would take the forecast past the limit?** The ticket that
+  added `PORTION` lists no such refusal, but rules 1, 2 and 8 forbid letting it in, and it may not be
+  trimmed or saved for later. So it's refused, with `AUTO` on or off, if no other refusal applies.
+- **May a portion go in while the stirrer is stopped or the cooling is off?** Here it may, though `FEED`
+  is refused then. The ticket lists neither refusal, and no rule below is broken: the feed stays closed,
+  the forecast counts the portion, and the stirrer has to start gently over it.
 
 ## Rules that must always hold
 1. Feed is refused whenever the estimated temperature after a cooling failure would pass the limit.
+   So is a portion.
 2. My batch never gets hotter than its limit, whatever I command and whenever the cooling fails.
 3. The controller never tells me that less is unreacted, or that a cooling failure would be milder,
    than is true.
@@ -18,12 +22,14 @@
 8. With `AUTO` on, my batch is never quenched unless I ask, and its forecast still never passes the limit.
 9. The controller never makes the feed wait, or holds the jacket back, more than the limit requires.
 10. The summary never shows less than a status did in the time that it covers.
+11. A portion goes in whole, to the milligram, or is refused and changes nothing.
+12. Portions and feed together never exceed the charge.
 
 ## Other rules
 - A vessel's clock moves only on `RUN`, so every vessel is paused between commands and while the
   server is down. A run gives the same batch and summary however it's split up.
-- With `AUTO` off, a batch is quenched as soon as its forecast passes the limit. Feed can't bring that
-  about, but a jacket that warms the batch can.
+- With `AUTO` off, a batch is quenched as soon as its forecast passes the limit. Neither feed nor a
+  portion can bring that about, but a jacket that warms the batch can.
 - The instruments are exact, apart from rounding, and the controller knows the recipe's true heats.
 - Over a possible layer, the stirrer can be turned up to 30% at most.
 - A jacket that warms the batch doesn't itself close the feed.
@@ -35,10 +41,15 @@
 - A waiting feed adds nothing, keeps its rate, and goes on in the first second whose slowed dose fits.
   Whatever closes an open feed closes a waiting one, with that cause.
 - `AUTO name OFF` closes a waiting feed at once, with `cause=limit`. `AUTO name ON` reopens nothing.
+- A portion counts at once in the forecast, the possible layer and the summary. It may take the forecast
+  right up to the limit, whatever the margin.
+- If a portion leaves no room for an open feed's next dose, the feed closes at once with `cause=limit`,
+  or with `AUTO` on, it waits.
 - With `AUTO` on, the jacket gives no more heat than keeps the forecast within the limit, to the
   millijoule, once the second's feed is in. Cooling is never held back, nor is a quenched batch's jacket.
 - `UNTIL` stops a run at the first second when the feed is closed and the estimate is at most that many
   grams. A waiting feed isn't closed.
+- A run that would be refused without `UNTIL` is refused with it, even if it's already met.
 - A summary's maximums are of what `STATUS` would have shown, each with the first second that showed
   it. So they keep the readings from just before a `QUENCH`, but not a forecast that the controller
   quenched within its second.
