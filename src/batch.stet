@@ -82,9 +82,9 @@ pub type Batch {
   claim Temperature.of(@vessel.temperature(@recipe)) is some(temperature)
     and @summary.covers(@controller.readings(@recipe, temperature))
   claim every method { @summary.carries_on(old @summary) }
-  claim every method except [run, tick] { @summary == old @summary }
+  claim every method except [run, tick, add_portion] { @summary == old @summary }
 
-  // Totals only grow, and feed goes in only as time passes with the valve open.
+  // Totals only grow, and but for a portion, feed goes in only as time passes with the valve open.
   claim every method {
     @recipe == old @recipe
       and @time >= old @time
@@ -92,7 +92,7 @@ pub type Batch {
       and @vessel.reacted >= old @vessel.reacted
       and @vessel.quenched >= old @vessel.quenched
   }
-  claim every method {
+  claim every method except [add_portion] {
     if @time == old @time or old @feed is not :open(_) { @controller.fed == old @controller.fed }
   }
 
@@ -106,12 +106,13 @@ pub type Batch {
     if @is_waiting() and not @is_auto { (old self).is_waiting() and not old @is_auto }
   }
 
-  // Each setting changes only by its own command, and the contents only with time or a quench.
+  // Each setting changes only by its own command, and the contents only with time, a portion or a
+  // quench.
   claim every method except [set_stirrer] { @stirrer == old @stirrer }
   claim every method except [set_jacket, lose_cooling] { @jacket == old @jacket }
   claim every method except [set_auto] { @is_auto == old @is_auto }
   claim every method except [run, tick] { @time == old @time }
-  claim every method except [run, tick, quench] {
+  claim every method except [run, tick, add_portion, quench] {
     @vessel == old @vessel and @controller == old @controller
   }
 
@@ -266,6 +267,24 @@ pub fn Batch.close_feed(edit self) {
   claim @feed.is_shut_from(old @feed, :command, @time)
 
   @feed.shut(:command, @time)
+}
+
+// Closes a feed that has nothing left to add, or that has no room and isn't allowed to wait.
+fn Batch.close_blocked_feed(edit self) {
+  if @stock() == 0 { @feed.shut(:complete, @time) }
+  if not @is_auto and @is_waiting() { @feed.shut(:limit, @time) }
+}
+
+pub fn Batch.add_portion(edit self, amount: PositiveMass) {
+  if @controller.is_quenched() { fail Refusal.quenched }
+  if @stock() == 0 { fail Refusal.complete }
+  if amount > @stock() { fail Refusal.stock }
+  if not @controller.has_room_for(@recipe, amount) { fail Refusal.limit }
+
+  @vessel.pour(amount)
+  @controller.record_feed(amount)
+  @summary.record(@time, @controller.readings(@recipe, @vessel.temperature(@recipe)))
+  @close_blocked_feed()
 }
 
 pub fn Batch.set_stirrer(edit self, speed: Speed) {
@@ -486,6 +505,5 @@ fn Batch.tick(edit self) {
   }
 
   @summary.record(@time, @controller.readings(@recipe, @vessel.temperature(@recipe)))
-  if @stock() == 0 { @feed.shut(:complete, @time) }
-  if not @is_auto and @is_waiting() { @feed.shut(:limit, @time) }
+  @close_blocked_feed()
 }

@@ -271,3 +271,93 @@ test "the second's feed has the room first, and the jacket gets what's left" {
   batch.run(1)
   expect (batch.controller.fed, batch.controller.removed) == (7_999_999, -2_000)
 }
+
+// ## Portions
+
+// The standard vessel has room for 8 kg, of which the last 2 are within its margin.
+test "a portion may take the forecast right up to the limit, and not a milligram past it" {
+  var batch = Batch(recipe.standard)
+  batch.set_auto(each(false, true))
+  before = copy batch
+  expect batch.add_portion(8_000_001) fails :limit
+  expect batch == before
+
+  batch.add_portion(7_000_000)
+  batch.add_portion(1_000_000)
+  expect (batch.vessel.layer, batch.forecast(), batch.time) == (8_000_000, 100_000, 0)
+  expect batch.add_portion(1) fails :limit
+}
+
+test "a portion's refusals come in order: quenched, complete, stock and limit" {
+  var batch = Batch(Recipe { ..recipe.standard, charge: 8_000_000 })
+  expect batch.add_portion(8_000_001) fails :stock
+  batch.add_portion(8_000_000)
+  expect batch.add_portion(1) fails :complete
+  batch.quench()
+  expect batch.add_portion(1) fails :quenched
+}
+
+test "a portion slows an open feed, and closes it or makes it wait once its dose doesn't fit" {
+  var batch = feeding(recipe.standard, 10_000)
+  batch.set_auto(each(false, true))
+  batch.add_portion(7_999_000)
+  expect batch.pace() == :slowed(1_000)
+
+  batch.add_portion(1)
+  expect batch.feed == if batch.is_auto { :open(10_000) } else { :closed(:limit, 0) }
+  expect batch.is_waiting() == batch.is_auto
+
+  // What room is left can still be filled by hand.
+  batch.add_portion(999)
+  expect batch.controller.fed == 8_000_000
+}
+
+test "the last of the stock completes an open feed, even at the limit" {
+  var batch = feeding(Recipe { ..recipe.standard, charge: 8_000_000 }, 10_000)
+  batch.set_auto(each(false, true))
+  batch.add_portion(8_000_000)
+  expect batch.feed == :closed(:complete, 0)
+}
+
+test "after a portion, the feed adds only the rest of the charge" {
+  var batch = feeding(Recipe { ..recipe.standard, charge: 100_000 }, 10_000)
+  batch.add_portion(84_999)
+  batch.run(10)
+  expect (batch.controller.fed, batch.feed) == (100_000, :closed(:complete, 2))
+}
+
+test "a portion on a still batch is a layer, over which the stirrer starts gently" {
+  var batch = feeding(recipe.standard, 10_000)
+  batch.set_stirrer(0)
+  batch.add_portion(60_000)
+  batch.run(each(0, 600))
+  expect (batch.vessel.layer, batch.feed) == (60_000, :closed(:stirrer, 0))
+  expect batch.set_stirrer(31) fails :layer
+
+  batch.set_stirrer(30)
+  batch.run(2)
+  batch.set_stirrer(100)
+}
+
+test "the largest portion that fits is survived with no cooling at all" {
+  var batch = feeding(recipe.standard, 10_000)
+  batch.lose_cooling()
+  batch.add_portion(8_000_000)
+  batch.run(86_400)
+  expect batch.temperature() == 100_000 and not batch.controller.is_quenched()
+  expect batch.feed == :closed(:cooling, 0)
+}
+
+test "a jacket that's held back has left no room for a portion" {
+  var batch = held_back()
+  expect batch.add_portion(1) fails :limit
+}
+
+test "the summary keeps a portion that's quenched within the same second" {
+  var batch = Batch(recipe.standard)
+  batch.run(5)
+  batch.add_portion(1_000_000)
+  batch.quench()
+  expect batch.summary.forecast == Peak { value: 65_000, at: 5 }
+  expect batch.summary.unreacted == Peak { value: 1_000_000, at: 5 }
+}

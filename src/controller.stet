@@ -83,6 +83,15 @@ pub fn Controller.forecast(self, recipe: Recipe) -> Int {
   recipe.start + @unremoved_heat(recipe).ceil_div(recipe.capacity)
 }
 
+// Whether the forecast would be within the limit with `dose` more in the vessel.
+pub fn Controller.has_room_for(self, recipe: Recipe, dose: Mass) -> Bool {
+  proved require @fed + dose <= recipe.charge
+  claim result == not @would_pass_limit(recipe, dose)
+
+  after_dose = Controller { ..self, fed: @fed + dose }
+  after_dose.forecast(recipe) <= recipe.limit
+}
+
 // A quenched batch has no heat left to release, so its forecast is its temperature.
 pub fn Controller.readings(self, recipe: Recipe, temperature: Temperature) -> Readings {
   Readings {
@@ -152,7 +161,6 @@ pub fn Controller.pace(self, recipe: Recipe, rate: PositiveMass) -> Pace {
   room = recipe.limit - @forecast(recipe)
   dose = min(slowed_rate(rate, room, recipe.margin), recipe.charge - @fed)
 
-  after_dose = Controller { ..self, fed: @fed + dose }
-  if after_dose.forecast(recipe) > recipe.limit { return :stopped }
+  if not @has_room_for(recipe, dose) { return :stopped }
   if room < recipe.margin { :slowed(dose) } else { :full(dose) }
 }

@@ -8,6 +8,7 @@ pub table Refusal | explanation: Str {
   missing         | "there's no such vessel"
   full            | "there's no room for another vessel"
   complete        | "the whole charge has been fed"
+  stock           | "that portion is more than the stock that's left"
   past            | "the vessel's clock is already past that time"
   limit           | "with that feed, a cooling failure would pass the limit"
   stirrer         | "the stirrer is stopped"
