@@ -68,6 +68,7 @@ A name is 1 to 32 of `a-z`, `0-9`, `-` and `_`.
 |-|-|
 | `NEW name [key=value ...]` | Makes a vessel, with its feed closed, its stirrer stopped and its jacket at `start` |
 | `FEED name grams-per-second` | Opens the feed, or closes it with 0 |
+| `PORTION name grams` | Tips in that much at once, from 0.001 to 10^7, or refuses all of it. No time passes |
 | `STIR name percent` | Sets the stirrer, from 0 to 100. While there may be a layer, it can't be turned up past 30 |
 | `JACKET name degrees` | Sets the jacket, from -50 to the limit. `OFF` in place of degrees is a total cooling failure |
 | `QUENCH name` | Destroys what hasn't reacted, and ends the feed for good |
@@ -85,6 +86,12 @@ It ends with `feed=open` or `feed=slowed` and the next second's `rate`, with jus
 with `feed=closed`, its `cause` (`command`, `complete`, `limit`, `stirrer`, `cooling` or `quench`) and
 `since`. While the jacket is held back, `jacket` is still its setting, and `removed` is what crossed.
 
+A portion comes out of `stock`, counts in `fed`, and lands on top of the batch as feed does. It's never
+slowed, trimmed or saved for later, with `AUTO` on or off. It's refused with the first of these that
+applies: `ERR quenched`, `ERR complete` if there's no stock left, `ERR stock` if it's more than the
+stock, and `ERR limit` if it would take the forecast past the limit. The feed needn't be open, and an
+open one carries on under its usual rules. Stir first, since a portion is a layer until it's mixed in.
+
 A summary has `max_temp`, `max_forecast` and `max_unreacted`, each followed by the first second that
 showed it, as in `max_temp_at`. `waited` counts the seconds that began with the feed waiting, and
 `held_back` those in which the jacket gave less heat than it would have. It covers the seconds from
@@ -95,8 +102,9 @@ Give `UNTIL` a little more than 0. The thermometer's rounding can keep `unreacte
 for good in the standard recipe, and a run that never gets down to its amount takes all of its seconds.
 
 A command is on disk before its `OK`, and a refused one changes nothing. After `ERR down` or no reply
-it may or may not have happened, so use `RUN … TO`, which is safe to repeat. The server closes the
-connection after `ERR down`, `ERR unknown`, `ERR long` and `ERR busy`.
+it may or may not have happened, so use `RUN … TO`, which is safe to repeat. A `PORTION` isn't safe to
+repeat, so look at `fed` before you send it again. The server closes the connection after
+`ERR down`, `ERR unknown`, `ERR long` and `ERR busy`.
 
 Requests may be sent together, and each gets its reply before the next one runs. So stay to read the
 replies: once one can't be delivered, the rest don't run. Closing just the sending side is fine.

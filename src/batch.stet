@@ -275,7 +275,29 @@ fn Batch.close_blocked_feed(edit self) {
   if not @is_auto and @is_waiting() { @feed.shut(:limit, @time) }
 }
 
+// Whether `after` is `before` with just `amount` more on top, and nothing mixed, reacted or cooled.
+// An open feed keeps its rate, unless its usual rules close it.
+pub spec fn is_portion_added(before: Batch, after: Batch, amount: Int) -> Bool {
+  feed: Feed = match before.feed {
+    :open(_) if after.controller.fed == after.recipe.charge => :closed(:complete, before.time)
+    :open(rate) if not before.is_auto and after.controller.pace(after.recipe, rate) is :stopped =>
+      :closed(:limit, before.time)
+    else => before.feed
+  }
+
+  after.feed == feed
+    and after.time == before.time
+    and after.controller.fed == before.controller.fed + amount
+    and after.controller.possible_layer == before.controller.possible_layer + amount
+    and after.vessel.layer == before.vessel.layer + amount
+    and after.vessel.mixed == before.vessel.mixed
+    and after.vessel.reacted == before.vessel.reacted
+    and after.vessel.heat == before.vessel.heat
+}
+
 pub fn Batch.add_portion(edit self, amount: PositiveMass) {
+  claim if succeeds { is_portion_added(old self, self, amount) } else { self == old self }
+
   if @controller.is_quenched() { fail Refusal.quenched }
   if @stock() == 0 { fail Refusal.complete }
   if amount > @stock() { fail Refusal.stock }

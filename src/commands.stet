@@ -1,5 +1,5 @@
 // What a client can tell a vessel to do.
-import ./batch { Batch, Cause, is_run }
+import ./batch { Batch, Cause, is_portion_added, is_run }
 import ./recipe { PositiveMass }
 import ./refusal { Refusal }
 import ./units { Mass, Speed, Temperature }
@@ -10,6 +10,7 @@ pub type RunLength = Int where 0 <= it <= 86_400
 pub type Command =
   | open_feed(PositiveMass)
   | close_feed
+  | portion(PositiveMass)
   | stir(Speed)
   | jacket(Temperature)
   | lose_cooling
@@ -32,6 +33,7 @@ pub spec fn is_carried_out(command: Command, before: Batch, after: Batch) -> Boo
     :open_feed(rate) => after.feed == :open(rate) and has_stirrer and has_jacket and has_contents
     :close_feed =>
       closes_feed(:command, before, after) and has_stirrer and has_jacket and has_contents
+    :portion(amount) => is_portion_added(before, after, amount) and has_stirrer and has_jacket
     :stir(speed) => after.stirrer == speed
       and (if speed == 0 {
         closes_feed(:stirrer, before, after)
@@ -74,6 +76,9 @@ pub spec fn must_refuse(batch: Batch, command: Command) -> Bool {
       or batch.stirrer == 0
       or batch.jacket is none
       or batch.controller.pace(batch.recipe, rate) is :stopped
+    :portion(amount) => batch.controller.quenched_at is not none
+      or batch.controller.fed + amount > batch.recipe.charge
+      or batch.controller.would_pass_limit(batch.recipe, amount)
     :stir(speed) => batch.controller.possible_layer > 0 and speed > max(batch.stirrer, 30)
     :jacket(temperature) => temperature > batch.recipe.limit
     :run_to(time, _) => not (0 <= time - batch.time <= 86_400)
@@ -92,9 +97,10 @@ pub fn apply(edit batch: Batch, command: Command) fails Refusal {
     batch.time > old batch.time and batch.needed_its_quench() and not old batch.is_auto
   }
 
-  // A closed feed stays closed, and adds nothing, until the command to open it.
+  // A closed feed stays closed until the command to open it, and nothing goes in but a portion.
   claim if command is not :open_feed(_) and old batch.feed is :closed(_, _) {
-    batch.feed == old batch.feed and batch.controller.fed == old batch.controller.fed
+    batch.feed == old batch.feed
+      and (command is :portion(_) or batch.controller.fed == old batch.controller.fed)
   }
 
   claim if old batch.vessel.layer > 0 { batch.stirrer <= max(old batch.stirrer, 30) }
@@ -102,6 +108,7 @@ pub fn apply(edit batch: Batch, command: Command) fails Refusal {
   match command {
     :open_feed(rate) => batch.open_feed(rate)
     :close_feed => batch.close_feed()
+    :portion(amount) => batch.add_portion(amount)
     :stir(speed) => batch.set_stirrer(speed)
     :jacket(temperature) => batch.set_jacket(temperature)
     :lose_cooling => batch.lose_cooling()

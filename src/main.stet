@@ -20,6 +20,7 @@ claim never uses saved_state.Database.change except [talk.respond]
 claim never uses commands.apply except [State.apply]
 claim never uses Batch.quench except [commands.apply]
 claim never uses Batch.open_feed except [commands.apply]
+claim never uses Batch.add_portion except [commands.apply]
 
 // These would let a change succeed without being saved.
 claim never uses saved_state.Tx.rollback

@@ -19,6 +19,7 @@ pub type Request =
 table Verb | arguments: Str {
   new      | "name [key=value ...]"
   feed     | "name grams-per-second"
+  portion  | "name grams"
   stir     | "name percent"
   jacket   | "name degrees|OFF"
   quench   | "name"
@@ -49,6 +50,7 @@ pub fn parse(line: [u8]) -> Request fails Refusal {
   match (verb, words[1..]) {
     (:new, [name, ..]) => :new(parse_name(name), parse_recipe(words[2..]))
     (:feed, [name, rate]) => :command(parse_name(name), parse_feed(rate))
+    (:portion, [name, grams]) => :command(parse_name(name), parse_portion(grams))
     (:stir, [name, speed]) => :command(parse_name(name), :stir(in_range(Speed.of(whole(speed)))))
     (:jacket, [name, setting]) => :command(parse_name(name), parse_jacket(setting))
     (:quench, [name]) => :command(parse_name(name), :quench)
@@ -79,6 +81,8 @@ fn parse_feed(word: Str) -> Command {
   rate = fine(word)
   if rate == 0 { :close_feed } else { :open_feed(in_range(PositiveMass.of(rate))) }
 }
+
+fn parse_portion(word: Str) -> Command { :portion(in_range(PositiveMass.of(fine(word)))) }
 
 fn parse_jacket(word: Str) -> Command {
   if word.equals_no_case_ascii("OFF") { return :lose_cooling }
