@@ -103,7 +103,8 @@ for good in the standard recipe, and a run that never gets down to its amount ta
 
 A command is on disk before its `OK`, and a refused one changes nothing. After `ERR down` or no reply
 it may or may not have happened, so use `RUN … TO`, which is safe to repeat. A `PORTION` isn't safe to
-repeat, so look at `fed` before you send it again. The server closes the connection after
+repeat, so look at `fed` before you send it again. `RUN name FOR 0` is the surest way to look, since it
+waits for a save that's under way, and `STATUS` doesn't. The server closes the connection after
 `ERR down`, `ERR unknown`, `ERR long` and `ERR busy`.
 
 Requests may be sent together, and each gets its reply before the next one runs. So stay to read the

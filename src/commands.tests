@@ -9,6 +9,9 @@ type Step =
   | feed_slowly(u16)
   | feed_at(PositiveMass)
   | close_feed
+  | small_portion(u16)
+  | portion(PositiveMass)
+  | portion_near_most(i8)
   | stir(Speed)
   | jacket_near_start(i8)
   | jacket_at(Temperature)
@@ -17,13 +20,24 @@ type Step =
   | auto(Bool)
   | wait(Seconds)
 
-fn command_for(step: Step, recipe: Recipe) -> Command? {
+// The most that could be added, from the stock and from what's really in the vessel.
+fn largest_portion(batch: Batch) -> Int {
+  if batch.controller.is_quenched() { return 0 }
+  room = batch.recipe.capacity * batch.recipe.limit - batch.vessel.heat
+  min(room / batch.recipe.heat - batch.vessel.unreacted(), batch.stock())
+}
+
+fn command_for(step: Step, batch: Batch) -> Command? {
   match step {
     :feed_slowly(rate) => :open_feed(10 * Int(rate) + 1)
     :feed_at(rate) => :open_feed(rate)
     :close_feed => :close_feed
+    :small_portion(amount) => :portion(10 * Int(amount) + 1)
+    :portion(amount) => :portion(amount)
+    :portion_near_most(extra) => :portion(try PositiveMass.of(largest_portion(batch) + Int(extra)))
     :stir(speed) => :stir(speed)
-    :jacket_near_start(degrees) => :jacket(try Temperature.of(recipe.start + 1_000 * Int(degrees)))
+    :jacket_near_start(degrees) =>
+      :jacket(try Temperature.of(batch.recipe.start + 1_000 * Int(degrees)))
     :jacket_at(temperature) => :jacket(temperature)
     :lose_cooling => :lose_cooling
     :quench => :quench
@@ -107,8 +121,9 @@ fn try_steps(recipe: Recipe, steps: [Step]) {
       var unpaused = copy before
       apply(edit unpaused, :run_to(batch.time, none))
       expect unpaused == batch
-    } else if command_for(step, recipe) is some(command) {
+    } else if command_for(step, batch) is some(command) {
       apply(edit batch, command) catch _ { expect batch == before }
+      if command is :portion(amount) and amount <= largest_portion(before) { fed += amount }
       expect_safe(batch, fed)
       samples.push(sample(batch))
       if before.vessel.layer > 0 { expect batch.stirrer <= max(before.stirrer, 30) }
@@ -170,6 +185,9 @@ test "the rules hold at the ends of every range" {
     :wait(30),
     :stir(0),
     :jacket_at(units.max_temperature),
+    :wait(30),
+    :portion_near_most(1),
+    :portion_near_most(0),
     :wait(30),
   ])
 }

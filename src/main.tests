@@ -445,6 +445,34 @@ test "bad requests for a portion change nothing, nor does one that would pass th
   })
 }
 
+test "of portions that are sent at once, only as many go in as the stock and the limit allow" {
+  (charge, refusal) = each((8_000, "ERR stock "), (40_000, "ERR limit "))
+  with_server(() => {
+    _ = send_all("owner", ["NEW a charge={charge}"])
+    replies =
+      simulate(only: [], () => tasks.map_index(3, i => send("client-{i}", "PORTION a 3000")))
+    expect replies.count(reply => reply.starts_with(refusal)) == 1
+    expect replies.map(reply => field(reply, "fed")).sorted()
+      == ["(no fed)", "3000.000", "6000.000"]
+    expect_fields(send("owner", "STATUS a"), "fed=6000.000")
+  })
+}
+
+test "when one client tips in the last of the drum as another feeds, the charge isn't exceeded" {
+  with_server(() => {
+    _ = send_all("owner", ["NEW a charge=1000", "STIR a 100", "FEED a 10"])
+    (portion, _) = simulate(
+      only: [],
+      () => tasks.all(() => send("x", "PORTION a 1000"), () => send("y", "RUN a FOR 1")),
+    )
+    expect portion.starts_with("OK ") or portion.starts_with("ERR stock ")
+    expect_fields(
+      send("owner", "STATUS a"),
+      if portion.starts_with("OK ") { "fed=1000.000 cause=complete" } else { "fed=10.000" },
+    )
+  })
+}
+
 // ## Restarts and faults
 
 // This passes through slowed feed, a layer, a cooling failure and a quench.
@@ -521,6 +549,33 @@ test "whatever fails, a run is saved whole or not at all, and repeating it feeds
   })
 }
 
+test "whatever fails, a portion that's repeated only if `fed` lacks it goes in once" {
+  with_server(() => {
+    _ = send_all("writer", ["NEW a", "STIR a 100"])
+    after = send_all("writer", ["NEW twin", "STIR twin 100", "PORTION twin 1.001"])
+    reply = simulate(() => send("writer", "PORTION a 1.001"))
+
+    if field(send("reader", "RUN a FOR 0"), "fed") == "0.000" {
+      expect not reply.starts_with("OK")
+      _ = send_all("reader", ["PORTION a 1.001"])
+    }
+
+    power_loss()
+    start([])
+    expect send("later", "STATUS a") == after
+  })
+}
+
+test "a portion that's still being saved isn't in STATUS, but a run of no seconds waits for it" {
+  with_server(() => {
+    _ = send_all("writer", ["NEW a"])
+    set_disk_fault(:slow(2s))
+    expect write_bytes("writer", "PORTION a 5\n", 1s).bytes().is_empty()
+    expect_fields(send("reader", "STATUS a"), "fed=0.000")
+    expect_fields(send("reader", "RUN a FOR 0"), "time=0 fed=5.000")
+  })
+}
+
 // Everything that a client can learn about vessel `a`.
 fn snapshot(connection: Str) -> List<Text> {
   ["LIST", "STATUS a", "SUMMARY a", "INSIDE a", "RECIPE a"].map(
@@ -533,7 +588,16 @@ fn start_feeding() {
 }
 
 test "whatever fails, any other change is saved whole or not at all, and is if it was confirmed" {
-  request = each("FEED a 0", "STIR a 0", "JACKET a OFF", "QUENCH a", "AUTO a ON", "DROP a", "NEW b")
+  request = each(
+    "FEED a 0",
+    "STIR a 0",
+    "JACKET a OFF",
+    "QUENCH a",
+    "AUTO a ON",
+    "PORTION a 5",
+    "DROP a",
+    "NEW b",
+  )
   with_server(() => {
     // A rehearsal shows what the request does when nothing fails.
     start_feeding()
@@ -559,6 +623,7 @@ type Order =
   | summary
   | inside
   | feed(u16)
+  | portion(u16)
   | stir(u8)
   | jacket(i8)
   | off
@@ -578,6 +643,7 @@ fn request_for(name: Str, order: Order) -> Text {
     :summary => "SUMMARY {name}"
     :inside => "INSIDE {name}"
     :feed(rate) => "FEED {name} {rate}"
+    :portion(grams) => "PORTION {name} {Int(grams) + 1}"
     :stir(speed) => "STIR {name} {speed % 101}"
     :jacket(degrees) => "JACKET {name} {max(degrees, -50)}"
     :off => "JACKET {name} OFF"

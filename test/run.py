@@ -102,6 +102,20 @@ def run_the_largest_cold_start():
     assert int(summary["waited"]) > 0 and int(summary["held_back"]) > 0, summary
 
 
+def tip_in_the_largest_portions():
+    """The whole of the largest charge fits if it's mild, and is refused if it's fierce."""
+    client = Client()
+    recipe = "charge=10000000 capacity=100000000 cooling=100000000 limit=400 mixing=10000000"
+    client.ok(f"NEW fierce {recipe} heat=20000", f"NEW mild {recipe} heat=3400", "STIR mild 100")
+    assert client.send("PORTION fierce 1e7")[0].startswith("ERR limit ")
+    assert client.ok("PORTION fierce 1700000")["forecast"] == "400.000"
+
+    status = client.ok("PORTION mild 1e7")
+    assert has_fields(status, "forecast=400.000 fed=10000000.000 stock=0.000"), status
+    assert client.ok("RUN mild FOR 86400", "INSIDE mild")["reacted"] == "10000000.000"
+    client.ok("DROP fierce", "DROP mild")
+
+
 def share_one_vessel():
     Client().ok("NEW shared", "STIR shared 100", "FEED shared 1.001")
     with ThreadPoolExecutor(100) as pool:
@@ -190,6 +204,7 @@ try:
     server = start_server()
     run_the_largest_batch()
     run_the_largest_cold_start()
+    tip_in_the_largest_portions()
     share_one_vessel()
     pipe_in_a_script()
     fill_the_server()
