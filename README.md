@@ -9,7 +9,8 @@ failure would bring, and:
 - **quenches** the batch if the forecast passes the limit anyway, because the jacket warmed it.
 
 With `AUTO` on, the feed waits where it would have been stopped, and the jacket is held back where
-the batch would have been quenched, so a batch can run to its end unattended.
+the batch would have been quenched, so a batch can run to its end unattended. A weighed
+portion can be tipped in too, and is refused if it would take the forecast past the limit.
 
 It's a simple model for exploring, and not for running a real plant. NOTES.md lists what it assumes.
 
@@ -127,6 +128,10 @@ replies: once one can't be delivered, the rest don't run. Closing just the sendi
 These are proved of a batch, for every recipe and any sequence of commands:
 - No feed goes in that would take the forecast past the limit. A request for feed is refused on
   account of the limit only if a second of it would.
+- A portion goes in whole, to the milligram, or is refused and changes nothing. It's refused just when
+  the batch is quenched, the stock is gone or too little, or the forecast would pass the limit, and for
+  the first of those. It lands in the layer, and no time passes. An open feed keeps its rate, unless
+  the stock is now gone or, with `AUTO` off, its next dose no longer fits.
 - Within the margin, the feed slows in proportion to the room that's left, to no less than a tenth,
   though the last of the charge may be less.
 - With `AUTO` on, the limit never closes the feed. It waits, keeping its rate, in just the seconds whose
@@ -141,7 +146,8 @@ These are proved of a batch, for every recipe and any sequence of commands:
   waiting one closes only for the cause that it then shows.
 - The stirrer is never turned up past 30% over a layer. The possible layer that holds it back shrinks
   as fast as the stirrer mixes.
-- What was fed equals layer + mixed + reacted + quenched, to the milligram, and never exceeds the charge.
+- What was fed, portions included, equals layer + mixed + reacted + quenched, to the milligram, and
+  never exceeds the charge.
 - Only `QUENCH` and `RUN` can quench a batch. A run does so only with `AUTO` off, in a second when the
   jacket warmed the batch, and only if a cooling failure would then have passed the limit. A quench is
   final.
@@ -156,7 +162,8 @@ These are proved of a batch, for every recipe and any sequence of commands:
   at most that amount.
 - The summary never shows less than the present readings, or than it has before. Each second raises a
   maximum just to a higher reading, with that second as its time, and adds to `waited` and `held_back`
-  just if the feed waited or the jacket was held back. Nothing else changes it.
+  just if the feed waited or the jacket was held back. A portion raises the maximums in the same way,
+  and nothing else changes it.
 - A vessel that was saved before there were summaries keeps all that it had. Its mode is off, and its
   summary begins at its time and readings. Reading it from the earlier program's files is only tested.
 

@@ -298,6 +298,25 @@ pub spec fn is_portion_added(before: Batch, after: Batch, amount: Int) -> Bool {
 pub fn Batch.add_portion(edit self, amount: PositiveMass) {
   claim if succeeds { is_portion_added(old self, self, amount) } else { self == old self }
 
+  // It's refused only for a reason, and the one that's given is the first that's true.
+  claim if old @controller.quenched_at is not none {
+    fails :quenched
+  } else if old @controller.fed == @recipe.charge {
+    fails :complete
+  } else if old @controller.fed + amount > @recipe.charge {
+    fails :stock
+  } else if (old @controller).would_pass_limit(@recipe, amount) {
+    fails :limit
+  } else {
+    succeeds
+  }
+
+  // The summary takes in what a status now shows, and counts no delay.
+  claim @summary.temperature == old @summary.temperature
+  claim @summary.forecast.follows(old @summary.forecast, @time, @forecast())
+  claim @summary.unreacted.follows(old @summary.unreacted, @time, @estimate())
+  claim @summary.waited == old @summary.waited and @summary.held_back == old @summary.held_back
+
   if @controller.is_quenched() { fail Refusal.quenched }
   if @stock() == 0 { fail Refusal.complete }
   if amount > @stock() { fail Refusal.stock }

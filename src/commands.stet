@@ -103,6 +103,11 @@ pub fn apply(edit batch: Batch, command: Command) fails Refusal {
       and (command is :portion(_) or batch.controller.fed == old batch.controller.fed)
   }
 
+  // What I weighed out is all in the vessel, or none of it is.
+  claim if command is :portion(amount) {
+    batch.vessel.total() == (old batch).vessel.total() + if succeeds { amount } else { 0 }
+  }
+
   claim if old batch.vessel.layer > 0 { batch.stirrer <= max(old batch.stirrer, 30) }
 
   match command {
