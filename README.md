@@ -125,51 +125,64 @@ replies: once one can't be delivered, the rest don't run. Closing just the sendi
 | `margin` | 10 | 1 to 100 | degrees below the limit at which the feed starts to slow |
 
 ## What's proved, and what's tested
-These are proved of a batch, for every recipe and any sequence of commands:
-- No feed goes in that would take the forecast past the limit. A request for feed is refused on
-  account of the limit only if a second of it would.
-- A portion goes in whole, to the milligram, or is refused and changes nothing. It's refused just when
-  the batch is quenched, the stock is gone or too little, or the forecast would pass the limit, and for
-  the first of those. It lands in the layer, and no time passes. An open feed keeps its rate, unless
-  the stock is now gone or, with `AUTO` off, its next dose no longer fits.
-- Within the margin, the feed slows in proportion to the room that's left, to no less than a tenth,
-  though the last of the charge may be less.
-- With `AUTO` on, the limit never closes the feed. It waits, keeping its rate, in just the seconds whose
-  slowed dose would pass the limit. `AUTO name OFF` closes a waiting feed, and no other.
-- With `AUTO` on, the jacket is held back only if its warming would pass the limit, and then gives all
-  the heat that fits. Cooling, and a quenched batch's jacket, are never held back.
+These are proved of a batch, for every recipe and any sequence of commands.
+
+**The limit**
 - The batch never passes its limit, and wouldn't if all that's really unreacted reacted with no cooling.
+- The forecast is the temperature that a cooling failure would really bring, or 0.001 °C more.
 - The estimate is never below what's really unreacted, and is over by at most 1 mg plus what would warm
-  the batch by 0.001 °C. The forecast is that worst temperature, or 0.001 °C more.
-- The feed is closed whenever the stirrer is stopped, the cooling is off or the batch is quenched. A
-  closed feed adds nothing, and stays closed, with its first cause, until the next `FEED`. An open or
-  waiting one closes only for the cause that it then shows.
-- The stirrer is never turned up past 30% over a layer. The possible layer that holds it back shrinks
-  as fast as the stirrer mixes.
-- What was fed, portions included, equals layer + mixed + reacted + quenched, to the milligram, and
-  never exceeds the charge.
+  the batch by 0.001 °C.
 - Only `QUENCH` and `RUN` can quench a batch. A run does so only with `AUTO` off, in a second when the
   jacket warmed the batch, and only if a cooling failure would then have passed the limit. A quench is
   final.
+- With `AUTO` on, the jacket is held back only if its warming would take the forecast past the limit, and
+  then gives all the heat that fits. Cooling, and a quenched batch's jacket, are never held back.
+
+**Feed and portions**
+- What was fed, portions included, equals layer + mixed + reacted + quenched, to the milligram, and
+  never exceeds the charge.
+- No feed goes in that would take the forecast past the limit. `FEED` gets `ERR limit` only if a second
+  of it would.
+- Within the margin, the feed slows in proportion to the room that's left, to no less than a tenth,
+  though the last of the charge may be less.
+- With `AUTO` on, the limit never closes the feed. It waits, keeping its rate, in just the seconds when
+  the slowed feed would take the forecast past the limit. If that never fits, it waits for good.
+  `AUTO name OFF` closes a waiting feed, and no other.
+- The feed is closed whenever the stirrer is stopped, the cooling is off or the batch is quenched. A
+  closed feed adds nothing, and stays closed, with its first cause, until the next `FEED`. An open or
+  waiting one closes only for the cause that it then shows.
+- A portion goes in whole, to the milligram, or is refused and changes nothing. It's refused just when
+  the batch is quenched, the stock is gone or too little, or the forecast would pass the limit, and for
+  the first of those. So a stopped stirrer or failed cooling doesn't keep it out.
+- A portion lands in the layer, and no time passes. An open feed keeps its rate, unless the stock is now
+  gone or, with `AUTO` off, its next second's feed no longer fits.
+
+**Commands and runs**
+- The stirrer is never turned up past 30% over a layer, though one that's already faster isn't slowed.
+  While it turns, `possible_layer` is used up as fast as it mixes.
 - A command sets what it names, and changes no other setting, except to close the feed. One that's
-  refused changes nothing. `FEED name 0`, `STIR name 0`, `JACKET name OFF`, `QUENCH`, `AUTO` and
-  `RUN … FOR` are never refused by a batch, and the others only for the reasons in `must_refuse`
-  (src/commands.stet).
-- A run is just its seconds, one after another, however it's split up. In each, the feed lands, is
-  stirred, reacts and is cooled, in that order. Mixing, settling and a jacket that isn't held back go at
-  the rates in NOTES.md, and the jacket's effect rises evenly with the stirrer's speed.
+  refused changes nothing.
+- A batch never refuses `FEED name 0`, `STIR name 0`, `JACKET name OFF`, `QUENCH`, `AUTO` or `RUN … FOR`.
+- It refuses a new feed rate just when it's quenched, the stock is gone, the stirrer is stopped, the
+  cooling is off or the limit forbids it. It refuses `STIR` only over a possible layer, `JACKET` only above
+  the limit, and `RUN … TO` only for a second that has passed or is more than a day ahead.
+- A run gives the same batch however it's split up. In each second, the feed lands, is stirred, reacts
+  and is cooled, in that order. Mixing, settling and a jacket that isn't held back go at the rates in
+  NOTES.md, and the jacket's effect rises evenly with the stirrer's speed.
 - A run stops early only for `UNTIL`, at the first second when the feed is closed and the estimate is
   at most that amount.
-- The summary never shows less than the present readings, or than it has before. Each second raises a
-  maximum just to a higher reading, with that second as its time, and adds to `waited` and `held_back`
-  just if the feed waited or the jacket was held back. A portion raises the maximums in the same way,
-  and nothing else changes it.
-- A vessel that was saved before there were summaries keeps all that it had. Its mode is off, and its
+
+**The summary**
+- It never shows less than the present readings, or than it has before. A maximum rises only to a higher
+  reading, after a second or a portion, and takes that time. `waited` and `held_back` count just the
+  seconds when the feed waited or the jacket was held back.
+- A vessel that was saved before there were summaries keeps all that it had. `AUTO` is off, and its
   summary begins at its time and readings. Reading it from the earlier program's files is only tested.
 
 These are proved of the server, from a request that has been parsed, and trusting the store's library:
-- `NEW`, `DROP` and each command are carried out once, as was asked, on the vessel that they name.
-  None counts as done unless the store has reported it saved.
+- A `NEW`, `DROP` or command that succeeds was carried out as asked, on the vessel that it names, and the
+  store has reported it saved. A request that's sent again counts as a new one, so a portion can go in
+  twice.
 - Short of dropping a vessel, no change alters its recipe, undoes its quench, or lowers its clock, its
   summary or what was fed, reacted or quenched. That's also checked at each save.
 
@@ -182,8 +195,8 @@ The rest is only tested:
   with the first-order law, at every speed of the stirrer and for generated recipes.
 - That a line is parsed as it was meant, that a reply shows the values that were proved, and that a
   request that wasn't done gets `ERR`.
-- That a request makes no further edit beside its own. The proofs would allow one through a new method
-  of `State`, if it kept each vessel's history.
+- That the server runs each line just once, doesn't turn a good request away without reason, and makes no
+  change beside the one that was asked for.
 - That what was confirmed survives restarts, power failures and disk faults.
 - Clients acting at once, and the limits on lines, connections, silence and memory.
 
