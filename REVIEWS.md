@@ -57,3 +57,49 @@ Each of these follows README.md or NOTES.md, but could hurt a user.
 - 30 kills and stops under 20 busy clients, which lost no confirmed portion.
 - Data files that were damaged, removed, replaced while in use or reached through a link, writes that
   failed and then worked again, and a second server on the same folder. Only item 7 above came of those.
+
+## 2027-01-09, of 3211f30
+
+I looked where the review above didn't, and found no new bug. Its bug is still open: the same steps gave
+`fed=1000.000` in 20 tries of 20.
+
+### For the owner to decide
+Each of these follows README.md or NOTES.md, but could hurt a user. The numbers go on from the list above.
+
+9. **After `ERR down`, `STATUS` can lack a portion that a restart brings back.** I made the disk fail every
+   sync and truncation, and sent `PORTION a 500`. That and `RUN a FOR 0` both got `ERR down`, so the only way
+   left to look at `fed` was `STATUS a`, which showed `fed=0.000`. After a kill or a clean stop, and a restart
+   on a working disk, it showed `fed=500.000`. Whoever sends the portion again then has it in twice. When
+   `RUN a FOR 0` did get `OK`, it was right. README.md calls that the surest way, but doesn't say that
+   `STATUS` can be wrong for as long as the disk is down.
+10. **A refusal doesn't stop the requests that were sent with it.** Send README.md's cold start together, with
+    `AUTO d 1` in place of `AUTO d ON`. That line gets `ERR args`, the rest run, and the batch is quenched at
+    second 150. Or send `NEW t`, `STIR t 100` and `PORTION t 500` when `t` is already someone's vessel.
+    `NEW` gets `ERR exists`, and the portion goes into theirs.
+11. **A script's last line is dropped without a word if it has no newline.** Send `NEW b`, a newline and
+    `QUENCH b`, and close the sending side. There's one `OK` and no `ERR`, and `b` isn't quenched.
+12. **With `AUTO` off, a batch can be lost one second after an `OK`.** At second 200 of README.md's cold start,
+    `AUTO d OFF` is accepted, and `RUN d FOR 1` quenches it. No field of the status says that the jacket
+    was being held back. Item 4 has a twin for feed, too: `NEW e`, `STIR e 100`, `JACKET e 61` and
+    `FEED e 8000` are accepted, and the first second puts in 8 kg and quenches it.
+13. **The summary of a quenched batch looks safe.** The cold start with `AUTO` off is quenched because its
+    forecast passed the limit of 100, yet `SUMMARY` has `max_forecast=99.886` and no sign of the quench.
+    The ticket that added it asked for just that reply. Only the status has `quenched_at`.
+
+### What else I tried, and found right
+- Data from three earlier builds (58a0dca, 957202a and c53fb0d), after a kill and after a clean stop, with
+  600 vessels and 8,000 random commands each. The vessels opened as they had been, but for one slowed rate
+  that 08c5f23 changed on purpose. Another 5,000 commands got the same replies as from 957202a.
+- A kill or a disk error at each write, sync and truncation of the first start on 3,000 old vessels. Going
+  back to the old build either showed the same vessels or refused to start.
+- Syncs and writes that failed once, several times or for good, with a full or read-only disk. No confirmed
+  portion was lost, and only item 9 came of those.
+- A million portions from 100 clients into 10,000 vessels (24 s, 3.5 MB on disk), all there after a kill.
+  400 copies of a busy data folder each opened with every vessel. 10,000 vessels fit in `STET_MEMORY=16M`.
+- SIGTERM during 100,000 requests that were sent together: each one that ran got its reply. 6,001 day-long
+  runs behind a closed sending side were all answered, and a client like that held up others by 13 ms at most.
+- 60,000 generated amounts against Python's decimals, among them multiples of 2^32, 2^64 and 2^128.
+- On the real clock, blank lines before long pauses, and lines in slow pieces. Also a byte-order mark, a bare
+  carriage return, a port that's taken, and a data folder that holds other files or another data folder.
+- With `AUTO` on, a batch that's loaded at -50 °C and then warmed does finish, after 40 hours of waiting. A
+  portion under a stirrer that's already at full speed, and feed with the stirrer at 1%, kept within the limit.
