@@ -473,6 +473,58 @@ test "when one client tips in the last of the drum as another feeds, the charge 
   })
 }
 
+test "a portion with AFTER that's abandoned and sent again goes in once" {
+  with_server(() => {
+    _ = send_all("owner", ["NEW a", "STIR a 100"])
+    set_disk_fault(:slow(2s))
+    _ = write_bytes("abandoned", "RUN a TO 86400\nPORTION a 500 AFTER 0\n", 1s)
+    scenarios.close("abandoned")
+    again = send("again", "PORTION a 500 AFTER 0")
+    expect again.starts_with("OK ") or again.starts_with("ERR fed ")
+
+    wait(10s)
+    set_disk_fault(:ok)
+    expect_fields(send("owner", "STATUS a"), "time=86400 fed=500.000")
+
+    power_loss()
+    start([])
+    expect send("later", "PORTION a 500 AFTER 0").starts_with("ERR fed ")
+    expect_fields(send("later", "portion a 500 after 5e2"), "fed=1000.000")
+    expect_fields(send("later", "PORTION a 500"), "fed=1500.000")
+  })
+}
+
+test "ERR fed comes before a portion's other refusals" {
+  with_server(() => {
+    _ = send_all("client", ["NEW v charge=1000"])
+    for (request, reply) in [
+      ("PORTION v 1001 AFTER 0", "ERR stock "),
+      ("PORTION v 1001 AFTER 0.001", "ERR fed "),
+    ] {
+      expect send("client", request).starts_with(reply)
+    }
+
+    expect_fields(send("client", "PORTION v 1000 AFTER 0"), "stock=0.000")
+    for (request, reply) in [
+      ("PORTION v 1000 AFTER 0", "ERR fed "),
+      ("PORTION v 1 AFTER 1000", "ERR complete "),
+      ("QUENCH v", "OK "),
+      ("PORTION v 1 AFTER 1000", "ERR quenched "),
+      ("PORTION v 1 AFTER 0", "ERR fed "),
+      ("PORTION v 1 AFTER", "ERR args "),
+      ("PORTION v 1 BEFORE 0", "ERR args "),
+      ("PORTION v 1 AFTER -1", "ERR bad "),
+      ("PORTION v 1 AFTER 0.0001", "ERR bad "),
+      ("PORTION nobody 1 AFTER 0", "ERR missing "),
+      ("NEW w", "OK "),
+      ("PORTION w 8001 AFTER 0", "ERR limit "),
+      ("PORTION w 8001 AFTER 1", "ERR fed "),
+    ] {
+      expect send("client", request).starts_with(reply)
+    }
+  })
+}
+
 // ## Restarts and faults
 
 // This passes through slowed feed, a layer, a cooling failure and a quench.
