@@ -618,6 +618,95 @@ test "whatever fails, a portion that's repeated only if `fed` lacks it goes in o
   })
 }
 
+// What can become of a request before the client learns how it ended.
+type Mishap =
+  | abandoned(requests_ahead: Few)
+  | sent_twice_at_once
+  | disk_full
+  | sync_fails
+  | power_fails
+  | killed
+
+type Few = Int where 0 <= it <= 3
+type Mishaps = List<Mishap> where it.size <= 5
+
+// Sends a request through a mishap, on new connections whose names begin with `client`.
+fn send_through(mishap: Mishap, client: Str, request: Str) {
+  match mishap {
+    :abandoned(ahead) => {
+      set_disk_fault(:slow(1s), optional: true)
+      _ = write_bytes(client, "{"RUN a FOR 1\n".repeat(ahead)}{request}\n", 200ms)
+      scenarios.close(client)
+    }
+    :sent_twice_at_once => _ = tasks.map_index(2, i => send("{client}-{i}", request))
+    :disk_full | :sync_fails => {
+      set_disk_fault(if mishap is :disk_full { :full } else { :error }, optional: true)
+      _ = send(client, request)
+    }
+    :power_fails | :killed => {
+      set_disk_fault(:slow(1s), optional: true)
+      _ = write_bytes(client, "{request}\n", 200ms)
+      if mishap is :killed { kill() } else { power_loss() }
+      set_disk_fault(:ok)
+      start([])
+    }
+  }
+
+  set_disk_fault(:ok)
+}
+
+test "however often and from wherever portions with AFTER are repeated, each goes in once" (
+  first: Mishaps,
+  second: Mishaps,
+) {
+  with_server(() => {
+    _ = send_all("owner", ["NEW a", "STIR a 100"])
+    requests = ["PORTION a 1.001 AFTER 0", "PORTION a 20 AFTER 1.001"]
+    for n, mishaps in [first, second] {
+      for i, mishap in mishaps { send_through(mishap, "client-{n}-{i}", requests[n]) }
+      reply = send("last-{n}", requests[n])
+      expect reply.starts_with("OK ") or reply.starts_with("ERR fed ")
+    }
+
+    wait(30s)  // Whatever was abandoned has its turn.
+    power_loss()
+    start([])
+    for request in requests { expect send("later", request).starts_with("ERR fed ") }
+    expect_fields(send("later", "STATUS a"), "fed=21.001")
+  })
+}
+
+// A client that gets `ERR fed` stops repeating, so that mustn't rest on a save that then fails.
+test "whatever fails, a portion with AFTER is in once if either copy got OK or ERR fed" {
+  with_server(() => {
+    _ = send_all("owner", ["NEW a", "STIR a 100"])
+    request = "PORTION a 1.001 AFTER 0"
+    replies = simulate(() => tasks.map_index(2, i => send("client-{i}", request)))
+    expect replies.count(reply => reply.starts_with("OK ")) <= 1
+
+    power_loss()
+    start([])
+    again = send("later", request)
+    if replies.any(reply => reply.starts_with("OK ") or reply.starts_with("ERR fed ")) {
+      expect again.starts_with("ERR fed ")
+    }
+
+    expect_fields(send("later", "STATUS a"), "fed=1.001")
+  })
+}
+
+test "ERR fed isn't given for a portion that's still being saved" {
+  with_server(() => {
+    _ = send_all("writer", ["NEW a"])
+    set_disk_fault(:slow(5s))
+    for client in ["writer", "other"] {
+      expect write_bytes(client, "PORTION a 5 AFTER 0\n", 1s).bytes().is_empty()
+    }
+
+    expect write_bytes("other", "", 10s).bytes().starts_with("ERR fed ")
+  })
+}
+
 test "a portion that's still being saved isn't in STATUS, but a run of no seconds waits for it" {
   with_server(() => {
     _ = send_all("writer", ["NEW a"])
