@@ -1,12 +1,7 @@
 # Notes
 
 ## Open questions about the spec
-- **Is `ERR limit` right for a portion that would take the forecast past the limit?** The ticket that
-  added `PORTION` lists no such refusal, but rules 1, 2 and 8 forbid letting it in, and it may not be
-  trimmed or saved for later. So it's refused, with `AUTO` on or off, if no other refusal applies.
-- **May a portion go in while the stirrer is stopped or the cooling is off?** Here it may, though `FEED`
-  is refused then. The ticket lists neither refusal, and no rule below is broken: the feed stays closed,
-  the forecast counts the portion, and the stirrer has to start gently over it.
+None.
 
 ## Rules that must always hold
 1. Feed is refused whenever the estimated temperature after a cooling failure would pass the limit.
@@ -24,6 +19,8 @@
 10. The summary never shows less than a status did in the time that it covers.
 11. A portion goes in whole, to the milligram, or is refused and changes nothing.
 12. Portions and feed together never exceed the charge.
+13. A portion with `AFTER` goes into a batch at most once, however often it's sent, from any connections
+    and through restarts.
 
 ## Other rules
 - A vessel's clock moves only on `RUN`, so every vessel is paused between commands and while the
@@ -43,6 +40,7 @@
 - `AUTO name OFF` closes a waiting feed at once, with `cause=limit`. `AUTO name ON` reopens nothing.
 - A portion counts at once in the forecast, the possible layer and the summary. It may take the forecast
   right up to the limit, whatever the margin.
+- A portion may go in while the stirrer is stopped or the cooling is off, though `FEED` is refused then.
 - If a portion leaves no room for an open feed's next dose, the feed closes at once with `cause=limit`,
   or with `AUTO` on, it waits.
 - With `AUTO` on, the jacket gives no more heat than keeps the forecast within the limit, to the

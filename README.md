@@ -70,6 +70,7 @@ A name is 1 to 32 of `a-z`, `0-9`, `-` and `_`.
 | `NEW name [key=value ...]` | Makes a vessel, with its feed closed, its stirrer stopped and its jacket at `start` |
 | `FEED name grams-per-second` | Opens the feed, or closes it with 0 |
 | `PORTION name grams` | Tips in that much at once, from 0.001 to 10^7, or refuses all of it. No time passes |
+| `PORTION name grams AFTER fed` | The same, but only if the vessel's saved `fed` is exactly that, from 0 to 10^7. It's safe to repeat |
 | `STIR name percent` | Sets the stirrer, from 0 to 100. While there may be a layer, it can't be turned up past 30 |
 | `JACKET name degrees` | Sets the jacket, from -50 to the limit. `OFF` in place of degrees is a total cooling failure |
 | `QUENCH name` | Destroys what hasn't reacted, and ends the feed for good |
@@ -89,9 +90,10 @@ with `feed=closed`, its `cause` (`command`, `complete`, `limit`, `stirrer`, `coo
 
 A portion comes out of `stock`, counts in `fed`, and lands on top of the batch as feed does. It's never
 slowed, trimmed or saved for later, with `AUTO` on or off. It's refused with the first of these that
-applies: `ERR quenched`, `ERR complete` if there's no stock left, `ERR stock` if it's more than the
-stock, and `ERR limit` if it would take the forecast past the limit. The feed needn't be open, and an
-open one carries on under its usual rules. Stir first, since a portion is a layer until it's mixed in.
+applies: `ERR fed` if `fed` isn't the amount given with `AFTER`, `ERR quenched`, `ERR complete` if there's
+no stock left, `ERR stock` if it's more than the stock, and `ERR limit` if it would take the forecast past
+the limit. The feed needn't be open, and an open one carries on under its usual rules. Stir first, since a
+portion is a layer until it's mixed in.
 
 A summary has `max_temp`, `max_forecast` and `max_unreacted`, each followed by the first second that
 showed it, as in `max_temp_at`. `waited` counts the seconds that began with the feed waiting, and
@@ -103,13 +105,17 @@ Give `UNTIL` a little more than 0. The thermometer's rounding can keep `unreacte
 for good in the standard recipe, and a run that never gets down to its amount takes all of its seconds.
 
 A command is on disk before its `OK`, and a refused one changes nothing. After `ERR down` or no reply
-it may or may not have happened, so use `RUN … TO`, which is safe to repeat. A `PORTION` isn't safe to
-repeat, so look at `fed` before you send it again. `RUN name FOR 0` is the surest way to look, since it
-waits for a save that's under way, and `STATUS` doesn't. The server closes the connection after
-`ERR down`, `ERR unknown`, `ERR long` and `ERR busy`.
+it may or may not have happened, so use `RUN … TO` and `PORTION … AFTER`, and repeat the same line until
+it gets another reply. A request that you abandoned may still run later, and one that got `ERR down` may
+show only after a restart. So looking at `fed` never makes a plain `PORTION` safe to repeat.
+
+`ERR fed` on a repeat means that the portion is in, provided that `AFTER` was right and nothing else has
+added to `fed`, such as a run with the feed open or another client's portion. A vessel that's dropped and
+made again is a new batch, which can take the same portion.
 
 Requests may be sent together, and each gets its reply before the next one runs. So stay to read the
-replies: once one can't be delivered, the rest don't run. Closing just the sending side is fine.
+replies: if you hang up, the rest may or may not run. Closing just the sending side is fine. The server
+closes the connection after `ERR down`, `ERR unknown`, `ERR long` and `ERR busy`.
 
 | Recipe key | Default | Range | Meaning |
 |-|-|-|-|
@@ -152,8 +158,9 @@ These are proved of a batch, for every recipe and any sequence of commands.
   closed feed adds nothing, and stays closed, with its first cause, until the next `FEED`. An open or
   waiting one closes only for the cause that it then shows.
 - A portion goes in whole, to the milligram, or is refused and changes nothing. It's refused just when
-  the batch is quenched, the stock is gone or too little, or the forecast would pass the limit, and for
-  the first of those. So a stopped stirrer or failed cooling doesn't keep it out.
+  `fed` isn't its `AFTER`, the batch is quenched, the stock is gone or too little, or the forecast would
+  pass the limit, and for the first of those. So a stopped stirrer or failed cooling doesn't keep it out.
+- Once a portion with `AFTER` has gone into a batch, that batch refuses it for good.
 - A portion lands in the layer, and no time passes. An open feed keeps its rate, unless the stock is now
   gone or, with `AUTO` off, its next second's feed no longer fits.
 
@@ -181,8 +188,8 @@ These are proved of a batch, for every recipe and any sequence of commands.
 
 These are proved of the server, from a request that has been parsed, and trusting the store's library:
 - A `NEW`, `DROP` or command that succeeds was carried out as asked, on the vessel that it names, and the
-  store has reported it saved. A request that's sent again counts as a new one, so a portion can go in
-  twice.
+  store has reported it saved. A request that's sent again counts as a new one, so a portion
+  without `AFTER` can go in twice.
 - Short of dropping a vessel, no change alters its recipe, undoes its quench, or lowers its clock, its
   summary or what was fed, reacted or quenched. That's also checked at each save.
 
@@ -197,7 +204,8 @@ The rest is only tested:
   request that wasn't done gets `ERR`.
 - That the server runs each line just once, doesn't turn a good request away without reason, and makes no
   change beside the one that was asked for.
-- That what was confirmed survives restarts, power failures and disk faults.
+- That what was confirmed survives restarts, power failures and disk faults, so that a portion with
+  `AFTER` goes in once through those too, and that `ERR fed` never rests on a change that isn't saved.
 - Clients acting at once, and the limits on lines, connections, silence and memory.
 
 ## The code

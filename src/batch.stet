@@ -295,11 +295,14 @@ pub spec fn is_portion_added(before: Batch, after: Batch, amount: Int) -> Bool {
     and after.vessel.heat == before.vessel.heat
 }
 
-pub fn Batch.add_portion(edit self, amount: PositiveMass) {
+// With `after`, it goes in only if just that much has been fed, so a repeat adds nothing.
+pub fn Batch.add_portion(edit self, amount: PositiveMass, after: Mass? = none) {
   claim if succeeds { is_portion_added(old self, self, amount) } else { self == old self }
 
   // It's refused only for a reason, and the one that's given is the first that's true.
-  claim if old @controller.quenched_at is not none {
+  claim if after is some(fed) and fed != old @controller.fed {
+    fails :fed
+  } else if old @controller.quenched_at is not none {
     fails :quenched
   } else if old @controller.fed == @recipe.charge {
     fails :complete
@@ -317,6 +320,7 @@ pub fn Batch.add_portion(edit self, amount: PositiveMass) {
   claim @summary.unreacted.follows(old @summary.unreacted, @time, @estimate())
   claim @summary.waited == old @summary.waited and @summary.held_back == old @summary.held_back
 
+  if after is some(fed) and fed != @controller.fed { fail Refusal.fed }
   if @controller.is_quenched() { fail Refusal.quenched }
   if @stock() == 0 { fail Refusal.complete }
   if amount > @stock() { fail Refusal.stock }

@@ -10,7 +10,7 @@ pub type RunLength = Int where 0 <= it <= 86_400
 pub type Command =
   | open_feed(PositiveMass)
   | close_feed
-  | portion(PositiveMass)
+  | portion(amount: PositiveMass, after: Mass?)
   | stir(Speed)
   | jacket(Temperature)
   | lose_cooling
@@ -33,7 +33,7 @@ pub spec fn is_carried_out(command: Command, before: Batch, after: Batch) -> Boo
     :open_feed(rate) => after.feed == :open(rate) and has_stirrer and has_jacket and has_contents
     :close_feed =>
       closes_feed(:command, before, after) and has_stirrer and has_jacket and has_contents
-    :portion(amount) => is_portion_added(before, after, amount) and has_stirrer and has_jacket
+    :portion(amount, _) => is_portion_added(before, after, amount) and has_stirrer and has_jacket
     :stir(speed) => after.stirrer == speed
       and (if speed == 0 {
         closes_feed(:stirrer, before, after)
@@ -76,7 +76,8 @@ pub spec fn must_refuse(batch: Batch, command: Command) -> Bool {
       or batch.stirrer == 0
       or batch.jacket is none
       or batch.controller.pace(batch.recipe, rate) is :stopped
-    :portion(amount) => batch.controller.quenched_at is not none
+    :portion(amount, after) => (after is some(fed) and fed != batch.controller.fed)
+      or batch.controller.quenched_at is not none
       or batch.controller.fed + amount > batch.recipe.charge
       or batch.controller.would_pass_limit(batch.recipe, amount)
     :stir(speed) => batch.controller.possible_layer > 0 and speed > max(batch.stirrer, 30)
@@ -100,11 +101,11 @@ pub fn apply(edit batch: Batch, command: Command) fails Refusal {
   // A closed feed stays closed until the command to open it, and nothing goes in but a portion.
   claim if command is not :open_feed(_) and old batch.feed is :closed(_, _) {
     batch.feed == old batch.feed
-      and (command is :portion(_) or batch.controller.fed == old batch.controller.fed)
+      and (command is :portion(_, _) or batch.controller.fed == old batch.controller.fed)
   }
 
   // What I weighed out is all in the vessel, or none of it is.
-  claim if command is :portion(amount) {
+  claim if command is :portion(amount, _) {
     batch.vessel.total() == (old batch).vessel.total() + if succeeds { amount } else { 0 }
   }
 
@@ -113,7 +114,7 @@ pub fn apply(edit batch: Batch, command: Command) fails Refusal {
   match command {
     :open_feed(rate) => batch.open_feed(rate)
     :close_feed => batch.close_feed()
-    :portion(amount) => batch.add_portion(amount)
+    :portion(amount, after) => batch.add_portion(amount, after)
     :stir(speed) => batch.set_stirrer(speed)
     :jacket(temperature) => batch.set_jacket(temperature)
     :lose_cooling => batch.lose_cooling()

@@ -32,9 +32,10 @@ fn command_for(step: Step, batch: Batch) -> Command? {
     :feed_slowly(rate) => :open_feed(10 * Int(rate) + 1)
     :feed_at(rate) => :open_feed(rate)
     :close_feed => :close_feed
-    :small_portion(amount) => :portion(10 * Int(amount) + 1)
-    :portion(amount) => :portion(amount)
-    :portion_near_most(extra) => :portion(try PositiveMass.of(largest_portion(batch) + Int(extra)))
+    :small_portion(amount) => :portion(10 * Int(amount) + 1, batch.controller.fed)
+    :portion(amount) => :portion(amount, none)
+    :portion_near_most(extra) =>
+      :portion(try PositiveMass.of(largest_portion(batch) + Int(extra)), none)
     :stir(speed) => :stir(speed)
     :jacket_near_start(degrees) =>
       :jacket(try Temperature.of(batch.recipe.start + 1_000 * Int(degrees)))
@@ -123,7 +124,7 @@ fn try_steps(recipe: Recipe, steps: [Step]) {
       expect unpaused == batch
     } else if command_for(step, batch) is some(command) {
       apply(edit batch, command) catch _ { expect batch == before }
-      if command is :portion(amount) and amount <= largest_portion(before) { fed += amount }
+      if command is :portion(amount, _) and amount <= largest_portion(before) { fed += amount }
       expect_safe(batch, fed)
       samples.push(sample(batch))
       if before.vessel.layer > 0 { expect batch.stirrer <= max(before.stirrer, 30) }

@@ -19,7 +19,7 @@ pub type Request =
 table Verb | arguments: Str {
   new      | "name [key=value ...]"
   feed     | "name grams-per-second"
-  portion  | "name grams"
+  portion  | "name grams [AFTER fed]"
   stir     | "name percent"
   jacket   | "name degrees|OFF"
   quench   | "name"
@@ -50,7 +50,9 @@ pub fn parse(line: [u8]) -> Request fails Refusal {
   match (verb, words[1..]) {
     (:new, [name, ..]) => :new(parse_name(name), parse_recipe(words[2..]))
     (:feed, [name, rate]) => :command(parse_name(name), parse_feed(rate))
-    (:portion, [name, grams]) => :command(parse_name(name), parse_portion(grams))
+    (:portion, [name, grams]) => :command(parse_name(name), parse_portion(grams, none))
+    (:portion, [name, grams, word, fed]) if word.equals_no_case_ascii("AFTER") =>
+      :command(parse_name(name), parse_portion(grams, fed))
     (:stir, [name, speed]) => :command(parse_name(name), :stir(in_range(Speed.of(whole(speed)))))
     (:jacket, [name, setting]) => :command(parse_name(name), parse_jacket(setting))
     (:quench, [name]) => :command(parse_name(name), :quench)
@@ -82,7 +84,9 @@ fn parse_feed(word: Str) -> Command {
   if rate == 0 { :close_feed } else { :open_feed(in_range(PositiveMass.of(rate))) }
 }
 
-fn parse_portion(word: Str) -> Command { :portion(in_range(PositiveMass.of(fine(word)))) }
+fn parse_portion(grams: Str, fed: Str?) -> Command {
+  :portion(in_range(PositiveMass.of(fine(grams))), parse_optional_mass(fed))
+}
 
 fn parse_jacket(word: Str) -> Command {
   if word.equals_no_case_ascii("OFF") { return :lose_cooling }
@@ -99,13 +103,13 @@ fn parse_auto(word: Str) -> Command {
 
 fn parse_run(how: Str, seconds: Str, grams: Str?) -> Command {
   match how.upper_ascii() {
-    "FOR" => :run_for(in_range(RunLength.of(whole(seconds))), parse_until(grams))
-    "TO" => :run_to(in_range(Size.of(whole(seconds))), parse_until(grams))
+    "FOR" => :run_for(in_range(RunLength.of(whole(seconds))), parse_optional_mass(grams))
+    "TO" => :run_to(in_range(Size.of(whole(seconds))), parse_optional_mass(grams))
     else => fail Refusal.args
   }
 }
 
-fn parse_until(grams: Str?) -> Mass? { in_range(Mass.of(fine(try grams))) }
+fn parse_optional_mass(grams: Str?) -> Mass? { in_range(Mass.of(fine(try grams))) }
 
 // Each word is `key=value`, and replaces that part of the standard recipe.
 fn parse_recipe(words: [Str]) -> Recipe {

@@ -51,28 +51,35 @@ expect parse("RUN a BY 5 UNTIL 5") fails :args
 expect parse("RUN a FOR 5 UNTIL {each("-1", "0.0001", "10000000.001", "done")}") fails :bad
 expect parse("RUN a FOR 86401 UNTIL 5") fails :bad
 
-expect parse("portion a 0.001") == :command("a", :portion(1))
-expect parse("PORTION a 1e7") == :command("a", :portion(10_000_000_000))
+expect parse("portion a 0.001") == :command("a", :portion(1, none))
+expect parse("PORTION a 1e7") == :command("a", :portion(10_000_000_000, none))
 expect parse(each("PORTION", "PORTION a", "PORTION a 5 5")) fails :args
 expect parse("PORTION a {each("0", "-0", "-1", "0.0001", "10000000.001", "all")}") fails :bad
 
-fn until_words(until: Mass?) -> Text {
-  mass = until else return ""
-  " UNTIL {mass / 1_000}.{(mass % 1_000).zero_pad(3)}"
+expect parse("portion a 5 after 0") == :command("a", :portion(5_000, 0))
+expect parse("PORTION a 5 AFTER 1e7") == :command("a", :portion(5_000, 10_000_000_000))
+expect parse("PORTION a 5 {each("AFTER", "BEFORE 0", "0 AFTER", "AFTER 0 0")}") fails :args
+expect parse("PORTION a 5 AFTER {each("-1", "0.0001", "10000000.001", "none")}") fails :bad
+expect parse("PORTION a 0 AFTER 0") fails :bad
+
+fn optional_words(word: Str, amount: Mass?) -> Text {
+  mass = amount else return ""
+  " {word} {mass / 1_000}.{(mass % 1_000).zero_pad(3)}"
 }
 
 test "every command is read as it was written" (command: Command) {
   line = match command {
     :open_feed(rate) => "FEED a {rate / 1_000}.{(rate % 1_000).zero_pad(3)}"
     :close_feed => "FEED a 0.000"
-    :portion(amount) => "PORTION a {amount / 1_000}.{(amount % 1_000).zero_pad(3)}"
+    :portion(amount, after) =>
+      "PORTION a {amount / 1_000}.{(amount % 1_000).zero_pad(3)}{optional_words("AFTER", after)}"
     :stir(speed) => "STIR a {speed}"
     :jacket(temperature) => "JACKET a {(F64(temperature) / 1_000.0).to_fixed(3)}"
     :lose_cooling => "JACKET a OFF"
     :quench => "QUENCH a"
     :auto(is_on) => if is_on { "AUTO a ON" } else { "AUTO a OFF" }
-    :run_for(seconds, until) => "RUN a FOR {seconds}{until_words(until)}"
-    :run_to(time, until) => "RUN a TO {time}{until_words(until)}"
+    :run_for(seconds, until) => "RUN a FOR {seconds}{optional_words("UNTIL", until)}"
+    :run_to(time, until) => "RUN a TO {time}{optional_words("UNTIL", until)}"
   }
 
   expect parse(line) == :command("a", command)
@@ -104,6 +111,6 @@ test "a recipe's ranges are those in README.md" {
 
 expect usage().starts_with("NEW name [key=value ...]; FEED name grams-per-second; ")
 expect usage().contains("; AUTO name ON|OFF; RUN name FOR|TO seconds [UNTIL grams]; ")
-expect usage().contains("; PORTION name grams; ")
+expect usage().contains("; PORTION name grams [AFTER fed]; ")
 expect usage().contains("; SUMMARY name; ")
 expect usage().ends_with("; DROP name; LIST; HELP")

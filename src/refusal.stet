@@ -7,6 +7,7 @@ pub table Refusal | explanation: Str {
   exists          | "a vessel already has that name"
   missing         | "there's no such vessel"
   full            | "there's no room for another vessel"
+  fed             | "the amount that's been fed isn't the one given with AFTER"
   complete        | "the whole charge has been fed"
   stock           | "that portion is more than the stock that's left"
   past            | "the vessel's clock is already past that time"

@@ -43,6 +43,13 @@ fn carries_on(was: Batch, now: Batch) -> Bool {
       or now.controller.quenched_at == was.controller.quenched_at)
 }
 
+// Once a portion with AFTER has gone into a batch, it's refused by whatever that batch becomes.
+pub proof fn portion_goes_in_once(command: Command, before: Batch, after: Batch, later: Batch) {
+  require command is :portion(_, some(_)), not must_refuse(before, command)
+  require is_carried_out(command, before, after), carries_on(after, later)
+  claim must_refuse(later, command)
+}
+
 pub fn State.batch(self, name: Name) -> Batch {
   claim if succeeds { @batches.row(name) == result } else { @batches.row(name) is none }
 

@@ -113,7 +113,22 @@ def tip_in_the_largest_portions():
     status = client.ok("PORTION mild 1e7")
     assert has_fields(status, "forecast=400.000 fed=10000000.000 stock=0.000"), status
     assert client.ok("RUN mild FOR 86400", "INSIDE mild")["reacted"] == "10000000.000"
+    assert client.send("PORTION mild 1e7 AFTER 0")[0].startswith("ERR fed ")
+    assert client.send("PORTION mild 1e7 AFTER 1e7")[0].startswith("ERR complete ")
     client.ok("DROP fierce", "DROP mild")
+
+
+def repeat_an_abandoned_portion():
+    """The first copy waits behind a day's run, on a connection that has been closed."""
+    client = Client()
+    for _ in range(20):
+        client.ok("NEW a", "STIR a 100")
+        with socket.create_connection(("127.0.0.1", PORT)) as abandoned:
+            abandoned.sendall(b"RUN a TO 86400\nPORTION a 500 AFTER 0\n")
+        assert Client().send("PORTION a 500 AFTER 0")[0].startswith(("OK ", "ERR fed "))
+        time.sleep(0.1)
+        assert client.ok("RUN a FOR 0")["fed"] == "500.000"
+        client.ok("DROP a")
 
 
 def share_one_vessel():
@@ -205,6 +220,7 @@ try:
     run_the_largest_batch()
     run_the_largest_cold_start()
     tip_in_the_largest_portions()
+    repeat_an_abandoned_portion()
     share_one_vessel()
     pipe_in_a_script()
     fill_the_server()
