@@ -1,3 +1,5 @@
+import ./recipe { standard }
+
 // Returns the grams that are left of 1,000 after some seconds at a steady temperature.
 fn grams_left(temperature: Temperature, speed: Speed, seconds: Int) -> Int {
   var mixed: Mass = 1_000_000
@@ -19,12 +21,16 @@ test "even the slowest reaction rounds up to a milligram" {
   expect amount_reacting(slowest, each(1, 100_000), -50_000, each(0, 100)) == 1
 }
 
-// Compares a second's reaction with the law of a first-order reaction, worked out another way.
-fn expect_first_order(recipe: Recipe, mixed: Mass, temperature: Temperature, speed: Speed) {
+// The mg that react in a second by the law of a first-order reaction, worked out another way.
+fn first_order(recipe: Recipe, mixed: Mass, temperature: Temperature, speed: Speed) -> F64 {
   ln_2 = F64(2).ln()
   warmth = (ln_2 * (F64(temperature) - 25_000.0) / F64(recipe.doubling)).exp()
   rate = ln_2 / F64(recipe.half_life) * warmth * (0.1 + 0.009 * F64(speed))
-  exact = -F64(mixed) * (-rate).expm1()
+  -F64(mixed) * (-rate).expm1()
+}
+
+fn expect_first_order(recipe: Recipe, mixed: Mass, temperature: Temperature, speed: Speed) {
+  exact = first_order(recipe, mixed, temperature, speed)
 
   // It rounds up to a milligram. Floats can be off by far less than the microgram allowed here.
   expect -0.001 < F64(amount_reacting(recipe, mixed, temperature, speed)) - exact < 1.001
@@ -46,6 +52,52 @@ test "any recipe reacts at any temperature" (
 ) {
   expect amount_reacting(recipe, mixed, temperature, speed) <= mixed
   expect_first_order(recipe, mixed, temperature, speed)
+}
+
+// Some seconds at a steady temperature, after `amount` mg are poured in. The amount is divided by
+// 10 to the power of `scale`, so that every size is drawn.
+data Stretch { amount: u16, scale: Scale, temperature: Temperature, speed: Speed, seconds: u8 }
+type Scale = Int where 0 <= it <= 8
+type Stretches = List<Stretch> where it.size <= 12
+
+// Expects what reacts between any two seconds to be within 2 mg of the law's total for them.
+fn expect_first_order_totals(recipe: Recipe, stretches: [Stretch]) {
+  var vessel = Vessel(recipe), excess = 0.0, least = 0.0, most = 0.0
+  for stretch in stretches {
+    vessel.pour(Int(stretch.amount) * 10_000 / Int(10).pow(stretch.scale))
+    for _ in 0..stretch.seconds {
+      vessel.heat = recipe.capacity * stretch.temperature
+      vessel.stir(recipe, stretch.speed)
+      before = copy vessel
+      vessel.react(recipe, stretch.speed)
+      excess += F64(vessel.reacted - before.reacted)
+        - first_order(recipe, before.mixed, stretch.temperature, stretch.speed)
+      least = min(least, excess)
+      most = max(most, excess)
+      expect most - least <= 2.0
+    }
+  }
+}
+
+test "over any run, what reacts is within 2 mg of the first-order law" (
+  recipe: Recipe,
+  stretches: Stretches,
+) {
+  expect_first_order_totals(recipe, stretches)
+  expect_first_order_totals(standard, stretches)
+}
+
+test "amounts of every size follow the law for hours, from very cold to very hot" {
+  first = Stretch {
+    amount: 10_000,
+    scale: each(0..=8),
+    temperature: each(-50_000, 25_000, 130_000),
+    speed: 100,
+    seconds: 250,
+  }
+
+  rest = List.filled(40, Stretch { ..first, amount: 0 })
+  expect_first_order_totals(recipe.standard, [first] + rest)
 }
 
 test "without cooling, 2 kg of the standard ingredient warm the batch by 10 degrees" {
