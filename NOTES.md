@@ -21,6 +21,8 @@ None.
 12. Portions and feed together never exceed the charge.
 13. A portion with `AFTER` goes into a batch at most once, however often it's sent, from any connections
     and through restarts.
+14. What reacts follows the recipe's half-life, however small the amount. Over any run, it's within 2 mg
+    of the first-order law's total for each second's mixed amount, temperature and stirring.
 
 ## Other rules
 - A vessel's clock moves only on `RUN`, so every vessel is paused between commands and while the
@@ -64,7 +66,8 @@ None.
   estimate, so `possible_layer` can outlast `unreacted`.
 - With the stirrer stopped, the reaction has 10% of its speed and the jacket 20% of its effect. Both
   rise evenly to 100% at full speed.
-- The reaction is of first order, and rounds up to a whole milligram each second.
+- A milligram counts as reacted, and gives its heat, only once the law's total has reached it. So a
+  lone milligram lasts about 1.44 half-lives, and then it too reacts.
 - The stirrer mixes in proportion to its speed. What mixes or separates in a second rounds up to a
   milligram, and what crosses the jacket to a millijoule, from a difference in whole 0.001 °C.
 - The heat capacity is constant, the feed and the stirrer bring no heat of their own, the jacket takes

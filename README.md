@@ -29,15 +29,15 @@ of ingredient while its thermometer hardly moves, and then loses its cooling (`�
     FEED a 20
     OK … feed=open rate=20.000
     RUN a TO 900
-    OK time=900 temp=6.227 forecast=92.841 … feed=slowed rate=14.318
+    OK time=900 temp=6.226 forecast=92.842 … feed=slowed rate=14.316
     RUN a TO 1500
-    OK time=1500 temp=6.869 forecast=99.783 limit=100.000 unreacted=18582.709 … feed=closed cause=limit since=1470
+    OK time=1500 temp=6.869 forecast=99.774 limit=100.000 unreacted=18580.967 … feed=closed cause=limit since=1469
     FEED a 500
     ERR limit with that feed, a cooling failure would pass the limit
     JACKET a OFF
     OK … jacket=off …
     RUN a FOR 3600
-    OK time=5100 temp=99.782 forecast=99.783 …
+    OK time=5100 temp=99.773 forecast=99.774 …
 
 Here a cold start is warmed and fed at once, and runs to its end. With `AUTO` off, it would be
 quenched at second 150.
@@ -53,9 +53,9 @@ quenched at second 150.
     FEED d 100
     OK … feed=open rate=100.000
     RUN d TO 200
-    OK time=200 temp=46.867 forecast=100.000 … auto=on feed=waiting
+    OK time=200 temp=46.866 forecast=100.000 … auto=on feed=waiting
     RUN d TO 20000 UNTIL 100
-    OK time=1314 temp=96.500 … unreacted=84.686 … feed=closed cause=complete since=1312
+    OK time=1314 temp=96.500 … unreacted=84.886 … feed=closed cause=complete since=1312
     SUMMARY d
     OK from=0 max_temp=97.325 max_temp_at=338 max_forecast=100.000 … waited=133 held_back=116
 
@@ -99,7 +99,7 @@ A summary has `max_temp`, `max_forecast` and `max_unreacted`, each followed by t
 showed it, as in `max_temp_at`. `waited` counts the seconds that began with the feed waiting, and
 `held_back` those in which the jacket gave less heat than it would have. It covers the seconds from
 `from` on. That's 0, unless the vessel was saved before there were summaries. Once this program has
-opened such a data folder, going back to the earlier one takes a backup.
+opened such a data folder, or run a vessel in any, going back to an earlier one takes a backup.
 
 Give `UNTIL` a little more than 0. The thermometer's rounding can keep `unreacted` up to 0.2 g too high
 for good in the standard recipe, and a run that never gets down to its amount takes all of its seconds.
@@ -176,6 +176,8 @@ These are proved of a batch, for every recipe and any sequence of commands.
 - A run gives the same batch however it's split up. In each second, the feed lands, is stirred, reacts
   and is cooled, in that order. Mixing, settling and a jacket that isn't held back go at the rates in
   NOTES.md, and the jacket's effect rises evenly with the stirrer's speed.
+- What's due to react in a second is counted in tiny parts of a milligram, and none is lost or added.
+  Whole milligrams react, and the rest is carried to the next second.
 - A run stops early only for `UNTIL`, at the first second when the feed is closed and the estimate is
   at most that amount.
 
@@ -198,8 +200,9 @@ would undo the command: the amount that reacts, which is worked out in floats, a
 summary's count that reaches 2^56 seconds.
 
 The rest is only tested:
-- How much reacts in a second. It's proved only to be from 1 mg to all that's mixed. Tests compare it
-  with the first-order law, at every speed of the stirrer and for generated recipes.
+- How much is due to react in a second. That it's more than nothing, and at most what's mixed, is checked
+  on every call. Tests compare it with the first-order law, at every speed of the stirrer and for generated
+  recipes, and check that what reacts over a run is within 2 mg of the law's total, for amounts of every size.
 - That a line is parsed as it was meant, that a reply shows the values that were proved, and that a
   request that wasn't done gets `ERR`.
 - That the server runs each line just once, doesn't turn a good request away without reason, and makes no

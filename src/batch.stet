@@ -7,7 +7,7 @@ import ./recipe { PositiveMass, Recipe }
 import ./refusal { Refusal }
 import ./summary { Peak, Summary }
 import ./units { Mass, Speed, Temperature, max_mass, min_temperature }
-import ./vessel { Vessel, amount_reacting, heat_removed }
+import ./vessel { Vessel, heat_removed, parts_per_mg, parts_reacting }
 
 // The fastest that the stirrer may be turned up to over a layer.
 const gentle_speed = 30
@@ -292,6 +292,7 @@ pub spec fn is_portion_added(before: Batch, after: Batch, amount: Int) -> Bool {
     and after.vessel.layer == before.vessel.layer + amount
     and after.vessel.mixed == before.vessel.mixed
     and after.vessel.reacted == before.vessel.reacted
+    and after.vessel.progress == before.vessel.progress
     and after.vessel.heat == before.vessel.heat
 }
 
@@ -471,10 +472,14 @@ fn Batch.tick(edit self) {
 
   // The feed lands, then it's stirred, then what's mixed reacts, and then the jacket acts.
   spec stirred = (old @vessel).mixed_after_stirring(old @recipe, old @stirrer, added)
-  spec reacting = amount_reacting(old @recipe, stirred, (old self).temperature(), old @stirrer)
+  spec due = parts_reacting(old @recipe, stirred, (old self).temperature(), old @stirrer)
+  spec reacting = (old @vessel.progress + due) / parts_per_mg
   spec warmed = old @vessel.heat + reacting * (old @recipe).heat
   claim @vessel.reacted == old @vessel.reacted + reacting
   claim if @controller.quenched_at is none { @vessel.mixed == stirred - reacting }
+
+  // Whole milligrams react, and what's left over is carried on, so their rounding never adds up.
+  claim reacting * parts_per_mg + @vessel.progress == old @vessel.progress + due
 
   // The jacket has its whole effect, unless the mode is on and that would pass the limit. Then it
   // leaves the batch just enough room for what's unreacted.

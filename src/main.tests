@@ -51,12 +51,12 @@ test "a client feeds a vessel, and compares the estimate with what's inside" {
         + "fed=0.000 stock=40000.000 removed=0.000 stirrer=0 jacket=60.000 quenched_at=none "
         + "auto=off feed=closed cause=command since=0"
 
-    // Of the first second's 10 g, 80 mg react. Their 160 J don't yet move the thermometer.
+    // Of the first second's 10 g, 79 mg react. Their 158 J don't yet move the thermometer.
     expect send_all("client", ["STIR a 100", "FEED a 10", "RUN a FOR 1"])
       == "OK time=1 temp=60.000 forecast=60.050 limit=100.000 unreacted=10.000 possible_layer=0.000 "
         + "fed=10.000 stock=39990.000 removed=0.000 stirrer=100 jacket=60.000 quenched_at=none "
         + "auto=off feed=open rate=10.000"
-    expect send("client", "INSIDE a") == "OK layer=0.000 mixed=9.920 reacted=0.080 quenched=0.000"
+    expect send("client", "INSIDE a") == "OK layer=0.000 mixed=9.921 reacted=0.079 quenched=0.000"
   })
 }
 
@@ -151,17 +151,17 @@ test "README.md's example runs as it's shown" {
   with_server(() => {
     _ = send_all("client", ["NEW a start=5", "STIR a 100", "FEED a 20"])
     slowed = send("client", "RUN a TO 900")
-    expect slowed.starts_with("OK time=900 temp=6.227 forecast=92.841 ")
-    expect slowed.ends_with(" feed=slowed rate=14.318")
+    expect slowed.starts_with("OK time=900 temp=6.226 forecast=92.842 ")
+    expect slowed.ends_with(" feed=slowed rate=14.316")
 
     stopped = send("client", "RUN a TO 1500")
-    expect stopped.starts_with("OK time=1500 temp=6.869 forecast=99.783 limit=100.000 ")
-    expect field(stopped, "unreacted") == "18582.709"
-    expect stopped.ends_with(" feed=closed cause=limit since=1470")
+    expect stopped.starts_with("OK time=1500 temp=6.869 forecast=99.774 limit=100.000 ")
+    expect field(stopped, "unreacted") == "18580.967"
+    expect stopped.ends_with(" feed=closed cause=limit since=1469")
     expect send("client", "FEED a 500").starts_with("ERR limit")
 
     failed = send_all("client", ["JACKET a OFF", "RUN a FOR 3600"])
-    expect failed.starts_with("OK time=5100 temp=99.782 forecast=99.783 ")
+    expect failed.starts_with("OK time=5100 temp=99.773 forecast=99.774 ")
   })
 }
 
@@ -194,7 +194,7 @@ test "a quench closes the feed for good, and accounts for the layer" {
     _ = send_all("client", ["NEW a", "STIR a 1", "FEED a 10", "RUN a FOR 1"])
     status = send("client", "QUENCH a")
     expect status.ends_with("quenched_at=1 auto=off feed=closed cause=quench since=1")
-    expect send("client", "INSIDE a") == "OK layer=0.000 mixed=0.000 reacted=0.001 quenched=9.999"
+    expect send("client", "INSIDE a") == "OK layer=0.000 mixed=0.000 reacted=0.000 quenched=10.000"
     expect send("client", "FEED a 1").starts_with("ERR quenched")
 
     again = send_all("client", ["STIR a 0", "RUN a FOR 9", "STIR a 100", "QUENCH a"])
@@ -228,7 +228,7 @@ test "UNTIL lets no time pass if it's met, and isn't met while the feed is open"
     expect send("client", "RUN q TO 86401 UNTIL 0").starts_with("ERR bad")
 
     fed = send_all("client", ["STIR q 100", "FEED q 20", "RUN q FOR 50 UNTIL 40000"])
-    expect_fields(fed, "time=50 unreacted=814.913 feed=open rate=20.000")
+    expect_fields(fed, "time=50 unreacted=815.115 feed=open rate=20.000")
     expect send("client", "RUN q TO 10 UNTIL 5").starts_with("ERR past")
 
     _ = send_all("client", ["FEED q 0"])
@@ -241,8 +241,8 @@ test "a cold start runs from end to end, through a restart" {
     _ = send_all("before", ["NEW d start=20", "AUTO d ON", "STIR d 100", "JACKET d 60"])
     waiting = send_all("before", ["FEED d 100", "RUN d TO 200"])
     expect waiting
-      == "OK time=200 temp=46.867 forecast=100.000 limit=100.000 unreacted=10626.600 "
-        + "possible_layer=0.000 fed=12677.970 stock=27322.030 removed=-6644060.000 stirrer=100 "
+      == "OK time=200 temp=46.866 forecast=100.000 limit=100.000 unreacted=10626.800 "
+        + "possible_layer=0.000 fed=12677.960 stock=27322.040 removed=-6644080.000 stirrer=100 "
         + "jacket=60.000 quenched_at=none auto=on feed=waiting"
 
     power_loss()
@@ -250,13 +250,13 @@ test "a cold start runs from end to end, through a restart" {
     expect send("after", "STATUS d") == waiting
 
     ended = send("after", "RUN d TO 20000 UNTIL 100")
-    expect_fields(ended, "time=1314 temp=96.500 unreacted=84.686 fed=40000.000")
-    expect_fields(ended, "removed=49230629.500 quenched_at=none")
+    expect_fields(ended, "time=1314 temp=96.500 unreacted=84.886 fed=40000.000")
+    expect_fields(ended, "removed=49230228.500 quenched_at=none")
     expect ended.ends_with(" feed=closed cause=complete since=1312")
     expect send("after", "RUN d TO 20000 UNTIL 100") == ended
     expect send("after", "SUMMARY d")
       == "OK from=0 max_temp=97.325 max_temp_at=338 max_forecast=100.000 max_forecast_at=150 "
-        + "max_unreacted=11811.225 max_unreacted_at=138 waited=133 held_back=116"
+        + "max_unreacted=11811.230 max_unreacted_at=138 waited=133 held_back=116"
   })
 }
 
@@ -268,16 +268,16 @@ test "with the mode off, the same start is quenched, which ends its run" {
       "time=150 unreacted=0.000 quenched_at=150 auto=off feed=closed cause=quench since=150",
     )
     expect send("client", "SUMMARY e")
-      == "OK from=0 max_temp=41.310 max_temp_at=150 max_forecast=99.886 max_forecast_at=149 "
-        + "max_unreacted=11811.225 max_unreacted_at=138 waited=0 held_back=0"
+      == "OK from=0 max_temp=41.309 max_temp_at=150 max_forecast=99.886 max_forecast_at=149 "
+        + "max_unreacted=11811.230 max_unreacted_at=138 waited=0 held_back=0"
   })
 }
 
 // Makes a cold vessel, and feeds it until the second when its feed starts to wait.
 fn start_waiting(name: Str) {
   _ = send_all("client", ["NEW {name} start=5", "AUTO {name} ON", "STIR {name} 100"])
-  status = send_all("client", ["FEED {name} 20", "RUN {name} TO 1470"])
-  expect_fields(status, "forecast=99.993 fed=20021.964")
+  status = send_all("client", ["FEED {name} 20", "RUN {name} TO 1469"])
+  expect_fields(status, "forecast=99.992 fed=20019.558")
   expect status.ends_with(" auto=on feed=waiting")
 }
 
@@ -289,16 +289,16 @@ test "a feed waits, and goes on" {
 
     expect_fields(
       send("client", "RUN c FOR 1"),
-      "forecast=99.986 fed=20021.964 feed=slowed rate=2.000",
+      "forecast=99.985 fed=20019.558 feed=slowed rate=2.000",
     )
-    expect_fields(send("client", "RUN c FOR 1"), "fed=20023.964")
+    expect_fields(send("client", "RUN c FOR 1"), "fed=20021.558")
     expect_fields(
       send("client", "RUN c TO 80000 UNTIL 1000"),
-      "time=55435 unreacted=999.986 feed=closed cause=complete since=14759",
+      "time=55540 unreacted=999.955 feed=closed cause=complete since=14764",
     )
     expect_fields(
       send("client", "SUMMARY c"),
-      "max_temp=7.000 max_temp_at=2976 waited=3299 held_back=0",
+      "max_temp=7.000 max_temp_at=3524 waited=3304 held_back=0",
     )
   })
 }
@@ -307,20 +307,20 @@ test "a stopped stirrer, AUTO OFF, a cooling failure and a rate that fits each e
   with_server(() => {
     for name in ["f", "g", "h", "i"] { start_waiting(name) }
 
-    expect_fields(send("client", "STIR f 0"), "feed=closed cause=stirrer since=1470")
+    expect_fields(send("client", "STIR f 0"), "feed=closed cause=stirrer since=1469")
     expect_fields(
       send_all("client", ["STIR f 30", "RUN f FOR 600"]),
-      "fed=20021.964 feed=closed cause=stirrer since=1470",
+      "fed=20019.558 feed=closed cause=stirrer since=1469",
     )
 
-    expect_fields(send("client", "AUTO g OFF"), "auto=off feed=closed cause=limit since=1470")
+    expect_fields(send("client", "AUTO g OFF"), "auto=off feed=closed cause=limit since=1469")
     expect_fields(
       send_all("client", ["AUTO g ON", "RUN g FOR 600"]),
-      "forecast=95.671 fed=20021.964 feed=closed cause=limit since=1470",
+      "forecast=95.672 fed=20019.558 feed=closed cause=limit since=1469",
     )
 
-    expect_fields(send("client", "JACKET h OFF"), "feed=closed cause=cooling since=1470")
-    expect_fields(send("client", "RUN h FOR 3600"), "temp=99.992 forecast=99.993 quenched_at=none")
+    expect_fields(send("client", "JACKET h OFF"), "feed=closed cause=cooling since=1469")
+    expect_fields(send("client", "RUN h FOR 3600"), "temp=99.991 forecast=99.992 quenched_at=none")
 
     expect_fields(send("client", "FEED i 10"), "feed=slowed rate=1.000")
   })
@@ -334,7 +334,7 @@ test "when one client runs a waiting feed as another turns the mode off, one of 
       () => tasks.all(() => send("x", "RUN c FOR 1"), () => send("y", "AUTO c OFF")),
     )
     status = send("client", "STATUS c")
-    expect status.ends_with("auto=off feed=closed cause=limit since=1470")
+    expect status.ends_with("auto=off feed=closed cause=limit since=1469")
       or status.ends_with("auto=off feed=slowed rate=2.000")
   })
 }
@@ -376,7 +376,7 @@ test "a test portion lands on top, survives a restart, and reacts only as time p
     expect_fields(send("after", "INSIDE t"), "layer=500.000 mixed=0.000 reacted=0.000")
     expect_fields(
       send("after", "RUN t TO 600"),
-      "temp=20.136 unreacted=429.928 possible_layer=0.000 fed=500.000",
+      "temp=20.135 unreacted=430.298 possible_layer=0.000 fed=500.000",
     )
   })
 }
@@ -389,9 +389,9 @@ test "an open feed carries on beside a portion, with the mode on or off" {
     _ = send_all("client", ["STIR u 100", "FEED u 20", "RUN u TO 50"])
     expect_fields(
       send("client", "PORTION u 250.5"),
-      "time=50 temp=60.867 forecast=66.195 unreacted=1065.413 fed=1250.500 feed=open rate=20.000",
+      "time=50 temp=60.866 forecast=66.195 unreacted=1065.615 fed=1250.500 feed=open rate=20.000",
     )
-    expect_fields(send("client", "RUN u FOR 10"), "temp=61.308 unreacted=1168.927 fed=1450.500")
+    expect_fields(send("client", "RUN u FOR 10"), "temp=61.308 unreacted=1168.930 fed=1450.500")
   })
 }
 
@@ -414,7 +414,7 @@ test "a small charge goes in all at once, and the closed feed keeps its cause" {
       send_all("client", ["NEW w charge=1000", "STIR w 100", "PORTION w 1e3"]),
       "stock=0.000 feed=closed cause=command since=0",
     )
-    expect_fields(send("client", "RUN w FOR 3600 UNTIL 10"), "time=488 temp=61.265 unreacted=9.916")
+    expect_fields(send("client", "RUN w FOR 3600 UNTIL 10"), "time=490 temp=61.256 unreacted=9.862")
   })
 }
 

@@ -18,12 +18,23 @@ const unstirred_cooling = 20
 const full_effect = 10_000
 type Effect = Int where 0 <= it <= full_effect
 
+const ln_2 = F64(2).ln()
+
+// The reaction is followed in parts so small that one too many in every second that a clock can
+// count would come to 1/16 mg.
+pub const parts_per_mg = 1 << 60
+type Parts = Int where 0 <= it < parts_per_mg
+
 pub type Vessel {
   pub readonly layer: Mass = 0,  // unmixed, and so unable to react
   pub readonly mixed: Mass = 0,
   pub readonly reacted: Mass = 0,
   pub readonly quenched: Mass = 0,
   pub readonly heat: Energy,  // what the batch holds, counted from 0 °C
+
+  // How far the reaction has got with its next milligram, which counts as unreacted until it's
+  // whole.
+  pub readonly progress: Parts = 0,
 }
 
 pub Vessel is store.Row
@@ -90,7 +101,9 @@ pub fn Vessel.stir(edit self, recipe: Recipe, speed: Speed) {
 pub fn Vessel.react(edit self, recipe: Recipe, speed: Speed) {
   proved require @total() <= max_mass and @has_temperature(recipe)
 
-  amount = amount_reacting(recipe, @mixed, @temperature(recipe), speed)
+  parts = parts_reacting(recipe, @mixed, @temperature(recipe), speed) + @progress
+  amount = Int(parts / parts_per_mg)
+  @progress = Int(parts % parts_per_mg)
   @mixed -= amount
   @reacted += amount
   @heat += amount * recipe.heat
@@ -134,22 +147,28 @@ fn effectiveness(unstirred: Speed, speed: Speed) -> Effect {
   100 * unstirred + (100 - unstirred) * speed
 }
 
-// The reaction is of first order. Floats only choose how many whole milligrams react, so they can't
-// spoil a total. Rounding up lets the last of them react.
-pub fn amount_reacting(
-  recipe: Recipe,
-  mixed: Mass,
-  temperature: Temperature,
-  speed: Speed,
-) -> Mass {
-  claim min(mixed, 1) <= result <= mixed
+// The parts of a milligram that react in a second, by the first-order law. Rounding up lets the
+// last milligram react, however cold it is.
+pub fn parts_reacting(recipe: Recipe, mixed: Mass, temperature: Temperature, speed: Speed) -> i128 {
+  claim min(mixed, 1) <= result <= mixed * parts_per_mg
 
   doublings = F64(temperature - half_life_temperature) / F64(recipe.doubling)
   stirring = F64(effectiveness(unstirred_reaction, speed)) / F64(full_effect)
   half_lives = doublings.exp2() * stirring / F64(recipe.half_life)
-  share = 1.0 - (-half_lives).exp2()
-  amount = (F64(mixed) * share).ceil().to_int(0, mixed) else panic("a share is from 0 to 1")
 
-  // In a very cold batch, the share is too small for a float to tell it from 0.
-  max(amount, min(mixed, 1))
+  // In a very cold batch, taking a power from 1 would leave a share of 0.
+  share = -(-half_lives * ln_2).expm1()
+  parts = to_parts(F64(mixed) * share)
+  if not (min(mixed, 1) <= parts <= i128(mixed) * parts_per_mg) {
+    panic("a share is above 0, and at most 1")
+  }
+
+  parts
+}
+
+// This rounds up. It takes two steps, since the parts of a large amount don't fit in an Int.
+fn to_parts(milligrams: F64) -> i128 {
+  whole = milligrams.to_int(0, max_mass) else panic("an amount is a mass")
+  rest = (milligrams - F64(whole)) * F64(parts_per_mg)
+  i128(whole) * parts_per_mg + (rest.ceil().to_int() else panic("the rest is under a milligram"))
 }

@@ -2,38 +2,47 @@ import ./recipe { standard }
 
 // Returns the grams that are left of 1,000 after some seconds at a steady temperature.
 fn grams_left(temperature: Temperature, speed: Speed, seconds: Int) -> Int {
-  var mixed: Mass = 1_000_000
+  var vessel = Vessel { mixed: 1_000_000, heat: 0 }
   for _ in 0..seconds {
-    mixed -= amount_reacting(recipe.standard, mixed, temperature, speed)
+    vessel.heat = standard.capacity * temperature
+    vessel.react(standard, speed)
   }
 
-  (mixed + 500) / 1_000
+  (vessel.mixed + 500) / 1_000
 }
 
-// The standard half-life is 1,800 s, and 8 degrees halve it. Rounding up costs under a gram.
-expect grams_left(25_000, 100, 1_800) == 499
+// The standard half-life is 1,800 s, and 8 degrees halve it.
+expect grams_left(25_000, 100, 1_800) == 500
 expect grams_left(33_000, 100, 900) == 500
 expect grams_left(57_000, 100, 225) == 250
 expect grams_left(57_000, 0, 1_125) == 500
 
-test "even the slowest reaction rounds up to a milligram" {
+test "even the slowest reaction gets on, by the least that it can" {
   slowest = Recipe { ..recipe.standard, half_life: 1_000_000_000, doubling: 1_000 }
-  expect amount_reacting(slowest, each(1, 100_000), -50_000, each(0, 100)) == 1
+  expect parts_reacting(slowest, each(1, 100_000), -50_000, each(0, 100)) == 1
+}
+
+test "the last milligram reacts after its mean life, which is 1,800 s / ln 2" {
+  var vessel = Vessel { mixed: 1, heat: standard.capacity * 25_000 }
+  for _ in 0..2_597 { vessel.react(standard, 100) }
+  expect vessel.mixed == 1
+  vessel.react(standard, 100)
+  expect (vessel.mixed, vessel.reacted) == (0, 1)
 }
 
 // The mg that react in a second by the law of a first-order reaction, worked out another way.
 fn first_order(recipe: Recipe, mixed: Mass, temperature: Temperature, speed: Speed) -> F64 {
-  ln_2 = F64(2).ln()
-  warmth = (ln_2 * (F64(temperature) - 25_000.0) / F64(recipe.doubling)).exp()
-  rate = ln_2 / F64(recipe.half_life) * warmth * (0.1 + 0.009 * F64(speed))
+  warmth = (F64(2).ln() * (F64(temperature) - 25_000.0) / F64(recipe.doubling)).exp()
+  rate = F64(2).ln() / F64(recipe.half_life) * warmth * (0.1 + 0.009 * F64(speed))
   -F64(mixed) * (-rate).expm1()
 }
 
 fn expect_first_order(recipe: Recipe, mixed: Mass, temperature: Temperature, speed: Speed) {
   exact = first_order(recipe, mixed, temperature, speed)
 
-  // It rounds up to a milligram. Floats can be off by far less than the microgram allowed here.
-  expect -0.001 < F64(amount_reacting(recipe, mixed, temperature, speed)) - exact < 1.001
+  // It rounds up to a part. With the floats' error, ten tonnes would be off by 0.01 mg at most.
+  parts = F64(parts_reacting(recipe, mixed, temperature, speed))
+  expect (parts - exact * F64(parts_per_mg)).abs() <= 1.0 + parts * 1e-12
 }
 
 test "the reaction's speed rises evenly with every step of the stirrer" {
@@ -50,7 +59,7 @@ test "any recipe reacts at any temperature" (
   temperature: Temperature,
   speed: Speed,
 ) {
-  expect amount_reacting(recipe, mixed, temperature, speed) <= mixed
+  expect parts_reacting(recipe, mixed, temperature, speed) <= i128(mixed) * parts_per_mg
   expect_first_order(recipe, mixed, temperature, speed)
 }
 

@@ -78,6 +78,26 @@ def read_old_vessels_summaries():
     ], summaries
 
 
+def read_vessels_with_summaries():
+    """The program saved these when it still rounded each second's reaction up, and cut no dose:
+
+    NEW d start=20, AUTO d ON, STIR d 100, JACKET d 60, FEED d 100, RUN d TO 200
+    NEW g start=20, AUTO g ON, STIR g 100, JACKET g 60, FEED g 10000, RUN g TO 86400
+    NEW t start=25, STIR t 100, PORTION t 1, RUN t TO 200
+    """
+    client = Client()
+    assert client.send("STATUS d", "INSIDE d", "SUMMARY d") == [
+        "OK time=200 temp=46.867 forecast=100.000 limit=100.000 unreacted=10626.600"
+        " possible_layer=0.000 fed=12677.970 stock=27322.030 removed=-6644060.000 stirrer=100"
+        " jacket=60.000 quenched_at=none auto=on feed=waiting",
+        "OK layer=0.000 mixed=10626.493 reacted=2051.477 quenched=0.000",
+        "OK from=0 max_temp=46.867 max_temp_at=200 max_forecast=100.000 max_forecast_at=150"
+        " max_unreacted=11811.225 max_unreacted_at=138 waited=50 held_back=51",
+    ]
+    assert client.ok("INSIDE t")["mixed"] == "0.800"
+    assert client.ok("RUN t FOR 1800", "INSIDE t")["mixed"] == "0.400"
+
+
 def run_the_largest_batch():
     client = Client()
     client.ok("NEW big charge=10000000 heat=20000 capacity=100000000 cooling=100000000 limit=400"
@@ -204,6 +224,8 @@ def everything_saved():
 
 with tarfile.open(Path(__file__).parent / "fixtures" / "before-summaries.tar.gz") as archive:
     archive.extractall("old")
+with tarfile.open(Path(__file__).parent / "fixtures" / "before-small-amounts.tar.gz") as archive:
+    archive.extractall("newer")
 
 server = start_server("old/data")
 try:
@@ -213,6 +235,11 @@ try:
     server.wait()
     server = start_server("old/data")
     read_old_vessels_summaries()
+
+    server.kill()
+    server.wait()
+    server = start_server("newer/data")
+    read_vessels_with_summaries()
 
     server.kill()
     server.wait()
