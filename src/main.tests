@@ -326,6 +326,18 @@ test "a stopped stirrer, AUTO OFF, a cooling failure and a rate that fits each e
   })
 }
 
+test "a waiting feed can be turned down, and goes on at its new rate" {
+  with_server(() => {
+    _ = send_all("client", ["NEW d start=20", "AUTO d ON", "STIR d 100", "JACKET d 60"])
+    waiting = send_all("client", ["FEED d 100", "RUN d TO 200"])
+    expect_fields(waiting, "forecast=100.000 feed=waiting")
+    expect send("client", "FEED d 100.001").starts_with("ERR limit ")
+    for rate in [100, 1] { expect send("client", "FEED d {rate}") == waiting }
+    expect send("client", "FEED d 1.001").starts_with("ERR limit ")
+    expect_fields(send("client", "RUN d TO 600"), "feed=open rate=1.000")
+  })
+}
+
 test "when one client runs a waiting feed as another turns the mode off, one of them is first" {
   with_server(() => {
     start_waiting("c")
