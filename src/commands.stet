@@ -104,6 +104,11 @@ pub fn apply(edit batch: Batch, command: Command) fails Refusal {
       and (command is :portion(_, _) or batch.controller.fed == old batch.controller.fed)
   }
 
+  // Asking for less feed is never refused, and it never holds up a feed that was going in.
+  claim if command is :open_feed(rate) and old batch.feed is :open(earlier) and rate <= earlier {
+    succeeds and batch.feed == :open(rate) and (not batch.is_waiting() or (old batch).is_waiting())
+  }
+
   // What I weighed out is all in the vessel, or none of it is.
   claim if command is :portion(amount, _) {
     batch.vessel.total() == (old batch).vessel.total() + if succeeds { amount } else { 0 }

@@ -8,6 +8,7 @@ type Seconds = Int where 0 <= it <= 200
 type Step =
   | feed_slowly(u16)
   | feed_at(PositiveMass)
+  | turn_down(u8)
   | close_feed
   | small_portion(u16)
   | portion(PositiveMass)
@@ -31,6 +32,10 @@ fn command_for(step: Step, batch: Batch) -> Command? {
   match step {
     :feed_slowly(rate) => :open_feed(10 * Int(rate) + 1)
     :feed_at(rate) => :open_feed(rate)
+    :turn_down(by) => {
+      :open(rate) = batch.feed else return none
+      :open_feed((rate * (256 - Int(by))).ceil_div(256))
+    }
     :close_feed => :close_feed
     :small_portion(amount) => :portion(10 * Int(amount) + 1, batch.controller.fed)
     :portion(amount) => :portion(amount, none)
@@ -124,6 +129,10 @@ fn try_steps(recipe: Recipe, steps: [Step]) {
       expect unpaused == batch
     } else if command_for(step, batch) is some(command) {
       apply(edit batch, command) catch _ { expect batch == before }
+      if command is :open_feed(rate) and before.feed is :open(earlier) and rate <= earlier {
+        expect batch.feed == :open(rate)
+      }
+
       if command is :portion(amount, _) and amount <= largest_portion(before) { fed += amount }
       expect_safe(batch, fed)
       samples.push(sample(batch))
