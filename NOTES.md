@@ -23,6 +23,7 @@ None.
     and through restarts.
 14. What reacts follows the recipe's half-life, however small the amount. Over any run, it's within 2 mg
     of the first-order law's total for each second's mixed amount, temperature and stirring.
+15. Asking for less feed is never refused while the feed is open or waiting.
 
 ## Other rules
 - A vessel's clock moves only on `RUN`, so every vessel is paused between commands and while the
@@ -39,6 +40,8 @@ None.
   `AUTO` on, it waits.
 - A waiting feed adds nothing, keeps its rate, and goes on in the first second whose slowed dose fits.
   Whatever closes an open feed closes a waiting one, with that cause.
+- A waiting feed accepts any rate up to the one that it has, and waits or goes on at that rate. Rule 1
+  still keeps out each dose that doesn't fit. A higher rate whose dose doesn't fit is `ERR limit`.
 - `AUTO name OFF` closes a waiting feed at once, with `cause=limit`. `AUTO name ON` reopens nothing.
 - A portion counts at once in the forecast, the possible layer and the summary. It may take the forecast
   right up to the limit, whatever the margin.

@@ -68,7 +68,7 @@ A name is 1 to 32 of `a-z`, `0-9`, `-` and `_`.
 | Request | What it does |
 |-|-|
 | `NEW name [key=value ...]` | Makes a vessel, with its feed closed, its stirrer stopped and its jacket at `start` |
-| `FEED name grams-per-second` | Opens the feed, or closes it with 0 |
+| `FEED name grams-per-second` | Opens the feed, or closes it with 0. An open or waiting feed can always be turned down |
 | `PORTION name grams` | Tips in that much at once, from 0.001 to 10^7, or refuses all of it. No time passes |
 | `PORTION name grams AFTER fed` | The same, but only if the vessel's saved `fed` is exactly that, from 0 to 10^7. It's safe to repeat |
 | `STIR name percent` | Sets the stirrer, from 0 to 100. While there may be a layer, it can't be turned up past 30 |
@@ -170,7 +170,8 @@ These are proved of a batch, for every recipe and any sequence of commands.
 - A command sets what it names, and changes no other setting, except to close the feed. One that's
   refused changes nothing.
 - A batch never refuses `FEED name 0`, `STIR name 0`, `JACKET name OFF`, `QUENCH`, `AUTO` or `RUN … FOR`.
-- It refuses a new feed rate just when it's quenched, the stock is gone, the stirrer is stopped, the
+- An open or waiting feed takes any rate up to the one that it has, and that never makes it start to wait.
+- A batch refuses any other rate just when it's quenched, the stock is gone, the stirrer is stopped, the
   cooling is off or the limit forbids it. It refuses `STIR` only over a possible layer, `JACKET` only above
   the limit, and `RUN … TO` only for a second that has passed or is more than a day ahead.
 - A run gives the same batch however it's split up. In each second, the feed lands, is stirred, reacts

@@ -237,7 +237,12 @@ pub fn Batch.open_feed(edit self, rate: PositiveMass) {
     and old @jacket is not none
     and old @controller.quenched_at is none
     and old @stock() > 0
-  claim if succeeds { is_ready and @feed == :open(rate) and @next_dose() > 0 }
+  spec is_lower = old @feed is :open(earlier) and rate <= earlier
+  claim if is_lower { succeeds }
+  claim if succeeds {
+    @feed == :open(rate) and (is_lower or (is_ready and @next_dose() > 0))
+  }
+
   claim if fails {
     self == old self
       and (not is_ready or @controller.would_pass_limit(@recipe, min(rate, @stock())))
@@ -255,11 +260,16 @@ pub fn Batch.open_feed(edit self, rate: PositiveMass) {
     }
   }
 
-  if @controller.is_quenched() { fail Refusal.quenched }
-  if @stock() == 0 { fail Refusal.complete }
-  if @stirrer == 0 { fail Refusal.stirrer }
-  if @jacket is none { fail Refusal.cooling }
-  if @controller.pace(@recipe, rate) is :stopped { fail Refusal.limit }
+  // An open feed can always be turned down, even if it then has to go on waiting.
+  is_turned_down = @feed is :open(present) and rate <= present
+  if not is_turned_down {
+    if @controller.is_quenched() { fail Refusal.quenched }
+    if @stock() == 0 { fail Refusal.complete }
+    if @stirrer == 0 { fail Refusal.stirrer }
+    if @jacket is none { fail Refusal.cooling }
+    if @controller.pace(@recipe, rate) is :stopped { fail Refusal.limit }
+  }
+
   @feed = :open(rate)
 }
 

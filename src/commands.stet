@@ -71,6 +71,7 @@ spec fn closes_feed(cause: Cause, before: Batch, after: Batch) -> Bool {
 // Nothing else is refused, so the commands that make a batch safer always work.
 pub spec fn must_refuse(batch: Batch, command: Command) -> Bool {
   match command {
+    :open_feed(rate) if batch.feed is :open(earlier) and rate <= earlier => false
     :open_feed(rate) => batch.controller.quenched_at is not none
       or batch.controller.fed == batch.recipe.charge
       or batch.stirrer == 0
