@@ -338,6 +338,34 @@ test "a waiting feed can be turned down, and goes on at its new rate" {
   })
 }
 
+test "a feed that's too fast to fit goes in as fast as is safe, and finishes" {
+  with_server(() => {
+    _ = send_all("client", ["NEW g start=20", "AUTO g ON", "STIR g 100", "JACKET g 60"])
+    expect_fields(
+      send_all("client", ["FEED g 10000", "RUN g TO 1"]),
+      "forecast=70.150 fed=10000.000 feed=slowed rate=5970.000",
+    )
+    expect_fields(send("client", "RUN g TO 2"), "forecast=100.000 fed=15970.000 feed=waiting")
+
+    ended = send("client", "RUN g TO 86400 UNTIL 100")
+    expect_fields(ended, "stock=0.000 quenched_at=none feed=closed cause=complete")
+    expect field(ended, "time").to_int() is some(time) and time < 1_700
+  })
+}
+
+test "a dose is cut only with the mode on, and with a tenth of the margin to spare" {
+  with_server(() => {
+    _ = send_all("client", ["NEW h", "STIR h 100"])
+    expect send("client", "FEED h 9000").starts_with("ERR limit ")
+    expect_fields(send_all("client", ["AUTO h ON", "FEED h 9000"]), "feed=slowed rate=8000.000")
+    expect_fields(send("client", "AUTO h OFF"), "feed=closed cause=limit since=0")
+
+    _ = send_all("client", ["AUTO h ON", "FEED h 9000"])
+    expect_fields(send("client", "PORTION h 7800"), "forecast=99.000 feed=slowed rate=200.000")
+    expect_fields(send("client", "PORTION h 0.001"), "forecast=99.001 feed=waiting")
+  })
+}
+
 test "when one client runs a waiting feed as another turns the mode off, one of them is first" {
   with_server(() => {
     start_waiting("c")
