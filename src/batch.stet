@@ -211,6 +211,11 @@ pub fn Batch.pace(self) -> Pace {
 pub fn Batch.is_waiting(self) -> Bool {
   claim result == (@feed is :open(rate) and @controller.pace(@recipe, rate) is :stopped)
 
+  // With the mode on, it never waits with room to spare, whatever its rate.
+  claim if result and @is_auto {
+    10 * (@recipe.limit - @forecast()) < @recipe.margin or @controller.would_pass_limit(@recipe, 1)
+  }
+
   @feed is :open(_) and @pace() is :stopped
 }
 

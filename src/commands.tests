@@ -61,6 +61,11 @@ fn expect_safe(batch: Batch, fed: Int) {
   expect batch.controller.possible_layer >= vessel.layer
   expect (batch.feed is :open(_) and not batch.is_waiting()) == (batch.next_dose() > 0)
   expect batch.is_auto or not batch.is_waiting()
+  if batch.is_waiting() {
+    expect 10 * (batch.recipe.limit - batch.forecast()) < batch.recipe.margin
+      or largest_portion(batch) == 0
+  }
+
   if batch.stirrer == 0 { expect batch.next_dose() == 0 }
 }
 
@@ -170,6 +175,22 @@ test "the rules hold for a batch that's been fed nearly to its limit" (
 test "the rules hold for a cold start whose jacket is held back" (steps: List<Step>) {
   loading: List<Step> = [:auto(true), :jacket_at(60_000), :feed_at(100_000), :wait(160)]
   try_steps(Recipe { ..recipe.standard, start: 20_000 }, loading + steps)
+}
+
+type FastRate = Int where 100_000 <= it <= units.max_mass
+type SafeJacket = Int where 60_000 <= it <= 98_000
+
+test "with the mode on, a fast feed finishes if the jacket leaves it room" (
+  rate: FastRate,
+  jacket: SafeJacket,
+) {
+  var batch = Batch(Recipe { ..recipe.standard, start: 20_000 })
+  for command in [Command.auto(true), :stir(100), :jacket(jacket), :open_feed(rate)] {
+    expect apply(edit batch, command) succeeds
+  }
+
+  apply(edit batch, :run_for(86_400, 100_000))
+  expect batch.feed is :closed(:complete, _) and not batch.controller.is_quenched()
 }
 
 test "the rules hold at the ends of every range" {
