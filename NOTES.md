@@ -37,17 +37,21 @@ None.
 - A feed that closes stays closed until the next `FEED`, and keeps the first cause that closed it.
 - Within the margin, the feed is slowed in proportion to the room that's left, to no less than a tenth
   of the rate that was asked for. If a second of that would pass the limit, it closes, or with
-  `AUTO` on, it waits.
-- A waiting feed adds nothing, keeps its rate, and goes on in the first second whose slowed dose fits.
+  `AUTO` on, its dose is cut or it waits.
+- With `AUTO` on, a dose that doesn't fit is cut to the most whole milligrams that do, if the forecast is
+  at least a tenth of the margin below the limit. The feed keeps its own rate, and `FEED` counts a cut dose
+  as fitting. With less room, or if no milligram fits, it waits, which is how rule 9 is to be read.
+- A waiting feed adds nothing, keeps its rate, and goes on in the first second whose dose fits or is cut.
   Whatever closes an open feed closes a waiting one, with that cause.
 - A waiting feed accepts any rate up to the one that it has, and waits or goes on at that rate. Rule 1
   still keeps out each dose that doesn't fit. A higher rate whose dose doesn't fit is `ERR limit`.
-- `AUTO name OFF` closes a waiting feed at once, with `cause=limit`. `AUTO name ON` reopens nothing.
+- `AUTO name OFF` at once closes a feed that's waiting or whose dose is cut, with `cause=limit`.
+  `AUTO name ON` reopens nothing.
 - A portion counts at once in the forecast, the possible layer and the summary. It may take the forecast
   right up to the limit, whatever the margin.
 - A portion may go in while the stirrer is stopped or the cooling is off, though `FEED` is refused then.
 - If a portion leaves no room for an open feed's next dose, the feed closes at once with `cause=limit`,
-  or with `AUTO` on, it waits.
+  or with `AUTO` on, its dose is cut or it waits.
 - With `AUTO` on, the jacket gives no more heat than keeps the forecast within the limit, to the
   millijoule, once the second's feed is in. Cooling is never held back, nor is a quenched batch's jacket.
 - `UNTIL` stops a run at the first second when the feed is closed and the estimate is at most that many

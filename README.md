@@ -8,8 +8,8 @@ failure would bring, and:
 - **stops** it if the next second's feed would take the forecast past the limit, and
 - **quenches** the batch if the forecast passes the limit anyway, because the jacket warmed it.
 
-With `AUTO` on, the feed waits where it would have been stopped, and the jacket is held back where
-the batch would have been quenched, so a batch can run to its end unattended. A weighed
+With `AUTO` on, the feed is cut to what fits, or waits, where it would have been stopped, and the jacket
+is held back where the batch would have been quenched, so a batch can run to its end unattended. A weighed
 portion can be tipped in too, and is refused if it would take the forecast past the limit.
 
 It's a simple model for exploring, and not for running a real plant. NOTES.md lists what it assumes.
@@ -74,7 +74,7 @@ A name is 1 to 32 of `a-z`, `0-9`, `-` and `_`.
 | `STIR name percent` | Sets the stirrer, from 0 to 100. While there may be a layer, it can't be turned up past 30 |
 | `JACKET name degrees` | Sets the jacket, from -50 to the limit. `OFF` in place of degrees is a total cooling failure |
 | `QUENCH name` | Destroys what hasn't reacted, and ends the feed for good |
-| `AUTO name ON`, `AUTO name OFF` | Switches the mode in which the feed waits and the jacket is held back. It begins off |
+| `AUTO name ON`, `AUTO name OFF` | Switches the mode in which the feed is cut or waits, and the jacket is held back. It begins off |
 | `RUN name FOR seconds`, `RUN name TO second` | Moves the vessel's clock, by up to 86,400 s. Nothing else does |
 | `RUN … UNTIL grams` | Either run, but it stops as soon as the feed is closed and `unreacted` is at most that, from 0 to 10^7 |
 | `STATUS name` | What the controller knows. It's also the reply to each request above |
@@ -87,6 +87,11 @@ totals `fed`, `stock` (still to feed) and `removed` (joules), `stirrer`, `jacket
 It ends with `feed=open` or `feed=slowed` and the next second's `rate`, with just `feed=waiting`, or
 with `feed=closed`, its `cause` (`command`, `complete`, `limit`, `stirrer`, `cooling` or `quench`) and
 `since`. While the jacket is held back, `jacket` is still its setting, and `removed` is what crossed.
+
+With `AUTO` on, a dose that doesn't fit is cut to the most whole milligrams that do, so long as the forecast
+is at least a tenth of the margin below the limit. The status then shows `feed=slowed` with that `rate`, and
+your own rate is kept. With less room, or if no milligram fits, the feed waits. So a jacket that's within
+a tenth of the margin of the limit can still keep it waiting for good: lower the jacket, or turn the feed down.
 
 A portion comes out of `stock`, counts in `fed`, and lands on top of the batch as feed does. It's never
 slowed, trimmed or saved for later, with `AUTO` on or off. It's refused with the first of these that
@@ -150,10 +155,11 @@ These are proved of a batch, for every recipe and any sequence of commands.
 - No feed goes in that would take the forecast past the limit. `FEED` gets `ERR limit` only if a second
   of it would.
 - Within the margin, the feed slows in proportion to the room that's left, to no less than a tenth,
-  though the last of the charge may be less.
-- With `AUTO` on, the limit never closes the feed. It waits, keeping its rate, in just the seconds when
-  the slowed feed would take the forecast past the limit. If that never fits, it waits for good.
-  `AUTO name OFF` closes a waiting feed, and no other.
+  though a dose that's cut, or the last of the charge, may be less.
+- With `AUTO` on, the limit never closes the feed, which keeps its rate. A dose that doesn't fit is cut to
+  the most that does, just when a milligram fits and the forecast is at least a tenth of the margin below
+  the limit. Otherwise the feed waits, and may do so for good. That a fast feed finishes is only tested.
+- With `AUTO` off, no dose is cut. `AUTO name OFF` closes a feed that's waiting or cut, and no other.
 - The feed is closed whenever the stirrer is stopped, the cooling is off or the batch is quenched. A
   closed feed adds nothing, and stays closed, with its first cause, until the next `FEED`. An open or
   waiting one closes only for the cause that it then shows.

@@ -204,12 +204,12 @@ pub fn Batch.stock(self) -> Int {
 
 pub fn Batch.pace(self) -> Pace {
   :open(rate) = @feed else return :stopped
-  @controller.pace(@recipe, rate)
+  @controller.pace(@recipe, rate, @is_auto)
 }
 
-// Whether the feed is open, but its next dose doesn't fit below the limit.
+// Whether the feed is open, but its next dose doesn't fit below the limit, and isn't cut to fit.
 pub fn Batch.is_waiting(self) -> Bool {
-  claim result == (@feed is :open(rate) and @controller.pace(@recipe, rate) is :stopped)
+  claim result == (@feed is :open(rate) and @controller.pace(@recipe, rate, @is_auto) is :stopped)
 
   // With the mode on, it never waits with room to spare, whatever its rate.
   claim if result and @is_auto {
@@ -222,7 +222,8 @@ pub fn Batch.is_waiting(self) -> Bool {
 // The mg that will be fed in the next second.
 pub fn Batch.next_dose(self) -> Mass {
   // It's what the controller allows of the rate that was asked for.
-  claim if @feed is :open(rate) and @controller.pace(@recipe, rate) is :full(dose) | :slowed(dose) {
+  claim if @feed is :open(rate)
+      and @controller.pace(@recipe, rate, @is_auto) is :full(dose) | :slowed(dose) {
     result == dose
   } else {
     result == 0
@@ -260,7 +261,7 @@ pub fn Batch.open_feed(edit self, rate: PositiveMass) {
       :complete => @controller.fed == @recipe.charge
       :stirrer => @stirrer == 0
       :cooling => @jacket is none
-      :limit => is_ready and @controller.pace(@recipe, rate) is :stopped
+      :limit => is_ready and @controller.pace(@recipe, rate, @is_auto) is :stopped
       else => false
     }
   }
@@ -272,7 +273,7 @@ pub fn Batch.open_feed(edit self, rate: PositiveMass) {
     if @stock() == 0 { fail Refusal.complete }
     if @stirrer == 0 { fail Refusal.stirrer }
     if @jacket is none { fail Refusal.cooling }
-    if @controller.pace(@recipe, rate) is :stopped { fail Refusal.limit }
+    if @controller.pace(@recipe, rate, @is_auto) is :stopped { fail Refusal.limit }
   }
 
   @feed = :open(rate)
@@ -295,8 +296,9 @@ fn Batch.close_blocked_feed(edit self) {
 pub spec fn is_portion_added(before: Batch, after: Batch, amount: Int) -> Bool {
   feed: Feed = match before.feed {
     :open(_) if after.controller.fed == after.recipe.charge => :closed(:complete, before.time)
-    :open(rate) if not before.is_auto and after.controller.pace(after.recipe, rate) is :stopped =>
-      :closed(:limit, before.time)
+    :open(rate)
+      if not before.is_auto and after.controller.pace(after.recipe, rate, false) is :stopped =>
+        :closed(:limit, before.time)
     else => before.feed
   }
 
@@ -375,13 +377,18 @@ pub fn Batch.lose_cooling(edit self) {
   @jacket = none
 }
 
+// Whether the feed is open only because the mode lets it wait or cuts its dose.
+pub spec fn Batch.needs_auto(self) -> Bool {
+  @feed is :open(rate) and @controller.pace(@recipe, rate, false) is :stopped
+}
+
 pub fn Batch.set_auto(edit self, is_on: Bool) {
   claim @is_auto == is_on
   claim @feed
-    == if not is_on and (old self).is_waiting() { :closed(:limit, @time) } else { old @feed }
+    == if not is_on and (old self).needs_auto() { :closed(:limit, @time) } else { old @feed }
 
-  if not is_on and @is_waiting() { @feed.shut(:limit, @time) }
   @is_auto = is_on
+  if not is_on and @is_waiting() { @feed.shut(:limit, @time) }
 }
 
 // This ends the batch, though it can still be stirred and cooled. A second quench does nothing.
@@ -528,7 +535,7 @@ fn Batch.tick(edit self) {
       @feed == :closed(:quench, @time) and @controller.quenched_at == @time
     } else if @controller.fed == @recipe.charge {
       @feed == :closed(:complete, @time)
-    } else if not @is_auto and @controller.pace(@recipe, rate) is :stopped {
+    } else if not @is_auto and @controller.pace(@recipe, rate, false) is :stopped {
       @feed == :closed(:limit, @time)
     } else {
       @feed == :open(rate)

@@ -225,6 +225,16 @@ test "switching the mode leaves alone a feed that isn't waiting" {
   expect batch.feed == :open(50_000) and batch.pace() is :slowed(_)
 }
 
+test "a feed whose dose is cut keeps its own rate" {
+  var batch = Batch(recipe.standard)
+  batch.set_auto(true)
+  batch.set_stirrer(100)
+  batch.open_feed(9_000_000)
+  batch.run(1)
+  expect (batch.controller.fed, batch.feed, batch.summary.waited)
+    == (8_000_000, :open(9_000_000), 0)
+}
+
 test "a waiting feed isn't closed, so it doesn't end a run" {
   var batch = feeding(recipe.standard, 8_000_000)
   batch.set_auto(true)

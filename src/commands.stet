@@ -51,7 +51,7 @@ pub spec fn is_carried_out(command: Command, before: Batch, after: Batch) -> Boo
       and after.time == before.time
       and has_stirrer
       and has_jacket
-    :auto(is_on) => (if not is_on and before.is_waiting() {
+    :auto(is_on) => (if not is_on and before.needs_auto() {
       closes_feed(:limit, before, after)
     } else {
       after.feed == before.feed
@@ -76,7 +76,7 @@ pub spec fn must_refuse(batch: Batch, command: Command) -> Bool {
       or batch.controller.fed == batch.recipe.charge
       or batch.stirrer == 0
       or batch.jacket is none
-      or batch.controller.pace(batch.recipe, rate) is :stopped
+      or batch.controller.pace(batch.recipe, rate, batch.is_auto) is :stopped
     :portion(amount, after) => (after is some(fed) and fed != batch.controller.fed)
       or batch.controller.quenched_at is not none
       or batch.controller.fed + amount > batch.recipe.charge

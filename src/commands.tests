@@ -69,12 +69,19 @@ fn expect_safe(batch: Batch, fed: Int) {
   if batch.stirrer == 0 { expect batch.next_dose() == 0 }
 }
 
-// Runs a second, beside a twin that has the mode off. The mode may change the second only if the
-// twin is quenched in it, and then by no more than it has to.
+// Runs a second, beside a twin that has the mode off. But for cutting a dose, the mode may
+// change the second only if the twin is quenched in it, and then by no more than it has to.
 fn run_beside_twin(edit batch: Batch) {
   before = copy batch
   var twin = copy batch
   apply(edit twin, :auto(false))
+  if twin.next_dose() != batch.next_dose() {
+    // The dose was cut, so the twin's feed has closed, and it's given as much by hand.
+    expect twin.feed == :closed(:limit, batch.time) and batch.next_dose() == largest_portion(batch)
+    expect 10 * (batch.recipe.limit - batch.forecast()) >= batch.recipe.margin
+    apply(edit twin, :portion(batch.next_dose(), none))
+  }
+
   apply(edit twin, :run_for(1, none))
   apply(edit batch, :run_for(1, none))
 
@@ -191,6 +198,21 @@ test "with the mode on, a fast feed finishes if the jacket leaves it room" (
 
   apply(edit batch, :run_for(86_400, 100_000))
   expect batch.feed is :closed(:complete, _) and not batch.controller.is_quenched()
+}
+
+test "the rules hold for a feed whose dose is cut" (steps: List<Step>) {
+  loading: List<Step> = [:auto(true), :jacket_at(60_000), :feed_at(10_000_000), :wait(1)]
+  try_steps(Recipe { ..recipe.standard, start: 20_000 }, loading + steps)
+}
+
+test "a jacket within a tenth of the margin of the limit can keep a fast feed waiting for good" {
+  var batch = Batch(recipe.standard)
+  for command in [Command.auto(true), :stir(100), :jacket(99_500), :open_feed(10_000_000)] {
+    apply(edit batch, command)
+  }
+
+  apply(edit batch, :run_for(86_400, none))
+  expect batch.is_waiting() and batch.vessel.reacted == 8_000_000
 }
 
 test "the rules hold at the ends of every range" {

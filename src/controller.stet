@@ -8,6 +8,9 @@ import ./units { Energy, Mass, Speed, Temperature, max_energy, max_mass }
 // The feed never slows to less than one part in this many. If even that builds up, it's stopped.
 const slowest_parts = 10
 
+// A dose is cut to fit only while one part of the margin in this many is left below the limit.
+const spare_parts = 10
+
 // What the feed may do in the next second, and how many mg it adds.
 pub type Pace = full(Mass) | slowed(Mass) | stopped
 
@@ -62,7 +65,13 @@ pub fn Controller.is_quenched(self) -> Bool { @quenched_at is not none }
 // batch already, or is still to be released.
 fn Controller.unremoved_heat(self, recipe: Recipe) -> Int { @fed * recipe.heat - @removed }
 
-// Whether, with `extra` mg more feed, that heat is more than the batch can hold at its limit.
+// How much more heat the batch could hold at its limit.
+fn Controller.heat_room(self, recipe: Recipe) -> Int {
+  recipe.capacity * (recipe.limit - recipe.start) - @unremoved_heat(recipe)
+}
+
+// Whether, with `extra` mg more feed, the unremoved heat is more than the batch can hold at its
+// limit.
 pub spec fn Controller.would_pass_limit(self, recipe: Recipe, extra: Int) -> Bool {
   (@fed + extra) * recipe.heat - @removed > recipe.capacity * (recipe.limit - recipe.start)
 }
@@ -123,8 +132,7 @@ pub fn Controller.hold_back(self, recipe: Recipe, wanted: Energy) -> Energy {
   }
 
   if @is_quenched() { return wanted }
-  room = recipe.capacity * (recipe.limit - recipe.start) - @unremoved_heat(recipe)
-  max(wanted, -room)
+  max(wanted, -@heat_room(recipe))
 }
 
 // Within the margin, the feed slows in proportion to the room that's left below the limit.
@@ -136,7 +144,8 @@ fn slowed_rate(rate: PositiveMass, room: Int, margin: Degrees) -> PositiveMass {
   max((rate * room.clamp(0, margin)).ceil_div(margin), rate.ceil_div(slowest_parts))
 }
 
-pub fn Controller.pace(self, recipe: Recipe, rate: PositiveMass) -> Pace {
+// With `may_cut`, a dose that doesn't fit is cut to what does, if there's room to spare.
+pub fn Controller.pace(self, recipe: Recipe, rate: PositiveMass, may_cut: Bool) -> Pace {
   proved require @fed <= recipe.charge
 
   spec wanted = min(rate, recipe.charge - @fed)
@@ -146,21 +155,33 @@ pub fn Controller.pace(self, recipe: Recipe, rate: PositiveMass) -> Pace {
     :stopped => @would_pass_limit(recipe, wanted)
   }
 
-  claim if result is not :stopped {
-    (result is :slowed(_)) == (@forecast(recipe) > recipe.limit - recipe.margin)
-  }
-
-  // It gives just the slowed rate, and stops only if even that would pass the limit.
+  // It gives just the slowed rate if that fits. If not, it stops, or gives the most that fits.
   spec allowed =
     min(slowed_rate(rate, recipe.limit - @forecast(recipe), recipe.margin), recipe.charge - @fed)
+  spec is_cut = may_cut
+    and @would_pass_limit(recipe, allowed)
+    and 10 * (recipe.limit - @forecast(recipe)) >= recipe.margin
+    and not @would_pass_limit(recipe, 1)
   claim match result {
-    :full(dose) | :slowed(dose) => dose == allowed
-    :stopped => @would_pass_limit(recipe, allowed)
+    :full(dose) | :slowed(dose) => if is_cut {
+      dose < allowed and @would_pass_limit(recipe, dose + 1)
+    } else {
+      dose == allowed
+    }
+    :stopped => @would_pass_limit(recipe, allowed) and not is_cut
+  }
+
+  claim if result is not :stopped {
+    (result is :slowed(_)) == (is_cut or @forecast(recipe) > recipe.limit - recipe.margin)
   }
 
   room = recipe.limit - @forecast(recipe)
   dose = min(slowed_rate(rate, room, recipe.margin), recipe.charge - @fed)
+  if @has_room_for(recipe, dose) {
+    return if room < recipe.margin { :slowed(dose) } else { :full(dose) }
+  }
 
-  if not @has_room_for(recipe, dose) { return :stopped }
-  if room < recipe.margin { :slowed(dose) } else { :full(dose) }
+  if not may_cut or room * spare_parts < recipe.margin { return :stopped }
+  most = @heat_room(recipe) / recipe.heat
+  if most > 0 { :slowed(most) } else { :stopped }
 }

@@ -97,6 +97,9 @@ def read_vessels_with_summaries():
     assert client.ok("INSIDE t")["mixed"] == "0.800"
     assert client.ok("RUN t FOR 1800", "INSIDE t")["mixed"] == "0.400"
 
+    assert has_fields(client.ok("STATUS g"), "fed=10000.000 feed=slowed rate=7999.800")
+    assert has_fields(client.ok("RUN g FOR 86400 UNTIL 100"), "time=87236 cause=complete")
+
 
 def run_the_largest_batch():
     client = Client()
@@ -120,6 +123,17 @@ def run_the_largest_cold_start():
     summary = client.ok("SUMMARY cold")
     assert summary["max_forecast"] == "400.000", summary
     assert int(summary["waited"]) > 0 and int(summary["held_back"]) > 0, summary
+
+
+def feed_at_the_largest_rate():
+    """Every dose but the last is cut."""
+    client = Client()
+    status = client.ok("NEW fast charge=10000000 heat=20000 capacity=100000000 cooling=100000000"
+                       " limit=400 mixing=10000000", "AUTO fast ON", "STIR fast 100", "FEED fast 1e7")
+    assert has_fields(status, "feed=slowed rate=1700000.000"), status
+    status = client.ok("RUN fast FOR 86400")
+    assert has_fields(status, "fed=10000000.000 quenched_at=none cause=complete"), status
+    client.ok("DROP fast")
 
 
 def tip_in_the_largest_portions():
@@ -246,6 +260,7 @@ try:
     server = start_server()
     run_the_largest_batch()
     run_the_largest_cold_start()
+    feed_at_the_largest_rate()
     tip_in_the_largest_portions()
     repeat_an_abandoned_portion()
     share_one_vessel()
