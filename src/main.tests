@@ -1,4 +1,5 @@
 // These tests run the real main on a simulated network, disk and clock.
+import net
 import tasks
 import server/scenarios { kill, power_loss, send_sigterm, set_disk_fault, start, wait, write_bytes }
 import ./protocol
@@ -124,6 +125,28 @@ test "a line that's cut off by a dropped connection doesn't run" {
     scenarios.close("dropped")
     wait(1s)
     expect send("owner", "STATUS a") == before
+  })
+}
+
+// Sends a script, closes the sending side, and returns the replies once the server has closed too.
+fn pipe_in(script: [u8]) -> List<Text> {
+  socket = net.connect("127.0.0.1", scenarios.port)
+  expect Net.write(socket, script) is :sent
+  Net.shutdown(socket)
+
+  var received = List<u8>()
+  while Net.read(socket, edit received, 4_096) is :ok(_) {}
+  received.utf8_lossy().lines().map(line => copy line)
+}
+
+const cut_reply = "ERR cut the last line had no newline, so it didn't run"
+
+test "a script's unfinished last line gets ERR cut, and doesn't run" {
+  with_server(() => {
+    replies = pipe_in("NEW b\nQUENCH b")
+    expect replies.size == 2 and replies[0].starts_with("OK ") and replies[1] == cut_reply
+    expect_fields(send("client", "STATUS b"), "quenched_at=none")
+    expect pipe_in("LIST\n{each("", "   ", " \t\r")}") == ["OK b"]
   })
 }
 
