@@ -128,11 +128,22 @@ test "a line that's cut off by a dropped connection doesn't run" {
   })
 }
 
-// Sends a script, closes the sending side, and returns the replies once the server has closed too.
-fn pipe_in(script: [u8]) -> List<Text> {
+// How a connection comes to an end while the client is still listening.
+type Ending = sending_closed | silence | shutdown
+
+// Sends a script, and returns the replies once the server has closed the connection.
+fn pipe_in(script: [u8], ending: Ending = :sending_closed) -> List<Text> {
   socket = net.connect("127.0.0.1", scenarios.port)
   expect Net.write(socket, script) is :sent
-  Net.shutdown(socket)
+  match ending {
+    :sending_closed => Net.shutdown(socket)
+    :silence => wait(31m)
+    :shutdown => {
+      wait(1s)
+      send_sigterm()
+      start([])
+    }
+  }
 
   var received = List<u8>()
   while Net.read(socket, edit received, 4_096) is :ok(_) {}
@@ -147,6 +158,53 @@ test "a script's unfinished last line gets ERR cut, and doesn't run" {
     expect replies.size == 2 and replies[0].starts_with("OK ") and replies[1] == cut_reply
     expect_fields(send("client", "STATUS b"), "quenched_at=none")
     expect pipe_in("LIST\n{each("", "   ", " \t\r")}") == ["OK b"]
+  })
+}
+
+type ScriptLine = run(has_cr: Bool) | refused | blank(spaces: Few)
+type Script = List<ScriptLine> where it.size <= 6
+
+test "wherever and however a script ends, each line that isn't blank gets one reply" (
+  script: Script,
+  lost_bytes: u8,
+  ending: Ending,
+) {
+  whole = script
+    .map(line => match line {
+      :run(has_cr) => "RUN a FOR 10{if has_cr { "\r" } else { "" }}\n"
+      :refused => "STIR a 101\n"
+      :blank(spaces) => "{" ".repeat(spaces)}\n"
+    })
+    .join("")
+  sent = whole.first_bytes(max(whole.size - Int(lost_bytes) % 16, 0))
+  lines = sent.split('\n').list()
+
+  with_server(() => {
+    _ = send_all("owner", ["NEW a"])
+    var expected = List<Text>(), time = 0
+    for i, line in lines {
+      if line.is_blank() { continue }
+      if i == lines.size - 1 {
+        expected.push(cut_reply)
+      } else if line.starts_with("RUN") {
+        time += 10
+        expected.push("OK time={time} ")
+      } else {
+        expected.push("ERR bad ")
+      }
+    }
+
+    replies = pipe_in(sent, ending)
+    expect replies.size == expected.size
+    for i, reply in replies { expect reply.starts_with(expected[i]) }
+    expect_fields(send("later", "STATUS a"), "time={time}")
+  })
+}
+
+test "an unfinished line gets ERR cut if it takes too long or the server stops, too" {
+  with_server(() => {
+    expect pipe_in("LIST\nNEW b", each(Ending.silence, Ending.shutdown)) == ["OK", cut_reply]
+    expect send("later", "LIST") == "OK"
   })
 }
 
