@@ -81,7 +81,8 @@ None.
   its temperature at once, and no heat escapes except through it.
 - A quench is instant and doesn't cool the batch. The vessel can still be stirred, cooled and run.
 - Request words may be in either case, but names and recipe keys are lower-case. Blank lines are skipped.
-- A line that's cut off by a dropped connection doesn't run.
+- An unfinished line doesn't run. Unless it's blank it gets `ERR cut`, whether the client closed its
+  sending side, the line took too long or the server is shutting down. One that's already too long gets `ERR long`.
 - The server holds 10,000 vessels. A line may have 1,024 bytes and take 30 s to arrive, and a
   connection that's silent for 30 minutes is closed.
 - When memory is short, `LIST` waits its turn, and gets `ERR busy` if that doesn't come. A client

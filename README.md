@@ -61,7 +61,7 @@ quenched at second 150.
 
 ## The protocol
 A request is one line, and so is its reply: `OK …`, or `ERR word explanation` (src/refusal.stet lists
-the words). Units are grams, °C, joules and seconds, and grams and degrees take up to three decimals.
+most of the words). Units are grams, °C, joules and seconds, and grams and degrees take up to three decimals.
 They may have an exponent, as in `1e3`, and are never rounded. Other numbers are whole, with no exponent.
 A name is 1 to 32 of `a-z`, `0-9`, `-` and `_`.
 
@@ -119,8 +119,10 @@ added to `fed`, such as a run with the feed open or another client's portion. A 
 made again is a new batch, which can take the same portion.
 
 Requests may be sent together, and each gets its reply before the next one runs. So stay to read the
-replies: if you hang up, the rest may or may not run. Closing just the sending side is fine. The server
-closes the connection after `ERR down`, `ERR unknown`, `ERR long` and `ERR busy`.
+replies: if you hang up, the rest may or may not run. Closing just the sending side is fine, but end the
+last line with a newline. An unfinished line doesn't run, and unless it's blank it gets `ERR cut`, after the
+earlier replies. The server closes the connection after `ERR cut`, `ERR down`, `ERR unknown`, `ERR long` and
+`ERR busy`.
 
 | Recipe key | Default | Range | Meaning |
 |-|-|-|-|
@@ -211,7 +213,7 @@ The rest is only tested:
   on every call. Tests compare it with the first-order law, at every speed of the stirrer and for generated
   recipes, and check that what reacts over a run is within 2 mg of the law's total, for amounts of every size.
 - That a line is parsed as it was meant, that a reply shows the values that were proved, and that a
-  request that wasn't done gets `ERR`.
+  request that wasn't done, or a line that wasn't finished, gets `ERR`.
 - That the server runs each line just once, doesn't turn a good request away without reason, and makes no
   change beside the one that was asked for.
 - That what was confirmed survives restarts, power failures and disk faults, so that a portion with

@@ -21,7 +21,16 @@ pub const options: listener.Options = listener.Options {
 pub fn handle_connection(edit connection: listener.Connection) {
   loop {
     connection.mark_idle()  // A shutdown doesn't wait for a connection that is between requests.
-    line = connection.read_line(max_line_size)
+    line = connection.read_line(max_line_size) catch reason {
+      // No more of the line will be read, but the client may still be listening.
+      if reason is :closed | :idle | :draining and not connection.buffered().trim().is_empty() {
+        connection.send("ERR cut the last line had no newline, so it didn't run\n")
+        connection.mark_idle()  // Otherwise a shutdown resets the connection, and replies are lost.
+      }
+
+      fail reason
+    }
+
     if line.trim().is_empty() { continue }
 
     reply = {

@@ -181,6 +181,16 @@ def pipe_in_a_script():
     assert replies == [["OK", f"time={n}"] for n in range(51)] + [["OK"]], replies
 
 
+def pipe_in_an_unfinished_line():
+    """The second is the longest that a line may be."""
+    for last in [b"DROP shared", b"DROP shared".ljust(1024)]:
+        client = Client()
+        client.socket.sendall(b"STATUS shared\n" + last)
+        client.socket.shutdown(socket.SHUT_WR)
+        replies = [reply.split()[:2] for reply in client.stream]
+        assert replies == [["OK", "time=100"], ["ERR", "cut"]], replies
+
+
 def fill_the_server():
     """Adds vessels with the longest names, until there are 10,000."""
     names = [f"{n:032}" for n in range(10_000 - 3)]
@@ -265,6 +275,7 @@ try:
     repeat_an_abandoned_portion()
     share_one_vessel()
     pipe_in_a_script()
+    pipe_in_an_unfinished_line()
     fill_the_server()
     before = everything_saved()
     assert len(before[0].split()) == 1 + 10_000
