@@ -7,7 +7,7 @@ import ./recipe { PositiveMass, Recipe }
 import ./refusal { Refusal }
 import ./summary { Peak, Summary }
 import ./units { Mass, Speed, Temperature, max_mass, min_temperature }
-import ./vessel { Vessel, heat_removed, parts_per_mg, parts_reacting }
+import ./vessel { Vessel, heat_removed, reaction }
 
 // The fastest that the stirrer may be turned up to over a layer.
 const gentle_speed = 30
@@ -229,6 +229,8 @@ pub fn Batch.next_dose(self) -> Mass {
     result == 0
   }
 
+  claim result <= @stock() and (result == 0 or not @controller.would_pass_limit(@recipe, result))
+
   match @pace() {
     :full(dose) | :slowed(dose) => dose
     :stopped => 0
@@ -287,6 +289,13 @@ pub fn Batch.close_feed(edit self) {
 
 // Closes a feed that has nothing left to add, or that has no room and isn't allowed to wait.
 fn Batch.close_blocked_feed(edit self) {
+  claim @feed == match old @feed {
+    :open(_) if @controller.fed == @recipe.charge => :closed(:complete, @time)
+    :open(rate) if not @is_auto and @controller.pace(@recipe, rate, false) is :stopped =>
+      :closed(:limit, @time)
+    else => old @feed
+  }
+
   if @stock() == 0 { @feed.shut(:complete, @time) }
   if not @is_auto and @is_waiting() { @feed.shut(:limit, @time) }
 }
@@ -407,6 +416,8 @@ pub fn Batch.quench(edit self) {
 // This takes a batch's parts, since `tick` calls it on one that doesn't meet its claims yet.
 fn quench_parts(edit feed: Feed, edit vessel: Vessel, edit controller: Controller, time: Size) {
   proved require vessel.total() <= max_mass
+  claim feed.is_shut_from(old feed, :quench, time) and controller.quenched_at == time
+  claim vessel.quenched == old vessel.quenched + old vessel.layer + old vessel.mixed
 
   feed.shut(:quench, time)
   vessel.quench()
@@ -449,6 +460,11 @@ pub fn Batch.run(edit self, seconds: Size, until: Mass? = none) {
   for done in 0..seconds {
     invariant self == after_seconds(old self, done)
     invariant every earlier in 0..done { not after_seconds(old self, earlier).is_finished(until) }
+
+    invariant if @jacket is none {
+      @runaway_temperature() == (old self).runaway_temperature()
+        and @controller.quenched_at == old @controller.quenched_at
+    }
 
     // After a quench, the jacket that brought it about can only warm the batch further.
     invariant if @controller.quenched_at != old @controller.quenched_at {
@@ -494,14 +510,12 @@ fn Batch.tick(edit self) {
 
   // The feed lands, then it's stirred, then what's mixed reacts, and then the jacket acts.
   spec stirred = (old @vessel).mixed_after_stirring(old @recipe, old @stirrer, added)
-  spec due = parts_reacting(old @recipe, stirred, (old self).temperature(), old @stirrer)
-  spec reacting = (old @vessel.progress + due) / parts_per_mg
+  spec reacted =
+    reaction(old @recipe, stirred, old @vessel.progress, (old self).temperature(), old @stirrer)
+  spec reacting = reacted.0
   spec warmed = old @vessel.heat + reacting * (old @recipe).heat
-  claim @vessel.reacted == old @vessel.reacted + reacting
+  claim @vessel.reacted == old @vessel.reacted + reacting and @vessel.progress == reacted.1
   claim if @controller.quenched_at is none { @vessel.mixed == stirred - reacting }
-
-  // Whole milligrams react, and what's left over is carried on, so their rounding never adds up.
-  claim reacting * parts_per_mg + @vessel.progress == old @vessel.progress + due
 
   // The jacket has its whole effect, unless the mode is on and that would pass the limit. Then it
   // leaves the batch just enough room for what's unreacted.
@@ -555,8 +569,18 @@ fn Batch.tick(edit self) {
   @controller.record_feed(dose)
 
   @vessel.stir(@recipe, @stirrer)
+  prove @vessel.mixed == stirred and @vessel.temperature(@recipe) == (old self).temperature()
+  prove @vessel.unreacted() == (old @vessel).unreacted() + dose
+  prove min_temperature <= @vessel.temperature(@recipe) <= @recipe.limit
   @controller.record_stirring(@recipe, @stirrer, @vessel.temperature(@recipe))
+  prove if @stirrer == 0 { @controller.possible_layer == (old self).estimate() }
+  prove if @stirrer == 0 { @vessel.layer <= @controller.possible_layer }
+  prove if @stirrer > 0 { @vessel.layer <= @controller.possible_layer }
+  prove @vessel.layer <= @controller.possible_layer <= @controller.fed
   @vessel.react(@recipe, @stirrer)
+  prove @vessel.heat == warmed and @vessel.mixed == stirred - reacting
+  prove @vessel.unreacted() == unreacted and @vessel.reacted == old @vessel.reacted + reacting
+  prove warmed <= most_heat
   if @jacket is some(jacket) {
     wanted = @vessel.cooling(@recipe, @stirrer, jacket)
     removed = if @is_auto { @controller.hold_back(@recipe, wanted) } else { wanted }
@@ -573,8 +597,22 @@ fn Batch.tick(edit self) {
 
   @time += 1
   if @controller.must_quench(@recipe) {
+    prove @vessel.quenched == 0 and not @is_auto and @controller.removed < old @controller.removed
+    prove @vessel.heat + (@vessel.layer + @vessel.mixed) * @recipe.heat
+      > @recipe.capacity * @recipe.limit
     quench_parts(edit @feed, edit @vessel, edit @controller, @time)
   }
+
+  prove if @controller.quenched_at != old @controller.quenched_at {
+    @vessel.heat + @vessel.quenched * @recipe.heat > @recipe.capacity * @recipe.limit
+  }
+
+  prove if @controller.quenched_at is none {
+    @vessel.mixed == stirred - reacting and @feed == old @feed
+  }
+
+  prove @recipe.capacity * min_temperature <= @vessel.heat <= @recipe.capacity * @recipe.limit
+  prove min_temperature <= @vessel.temperature(@recipe) <= @recipe.limit
 
   @summary.record(@time, @controller.readings(@recipe, @vessel.temperature(@recipe)))
   @close_blocked_feed()

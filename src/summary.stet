@@ -38,6 +38,11 @@ fn Peak.record(edit self, time: Size, value: Int) {
 }
 
 pub fn Summary.record(edit self, time: Size, readings: Readings) {
+  claim @temperature.follows(old @temperature, time, readings.temperature)
+  claim @forecast.follows(old @forecast, time, readings.forecast)
+  claim @unreacted.follows(old @unreacted, time, readings.unreacted)
+  claim @from == old @from and @waited == old @waited and @held_back == old @held_back
+
   @temperature.record(time, readings.temperature)
   @forecast.record(time, readings.forecast)
   @unreacted.record(time, readings.unreacted)

@@ -100,10 +100,13 @@ pub fn Vessel.stir(edit self, recipe: Recipe, speed: Speed) {
 
 pub fn Vessel.react(edit self, recipe: Recipe, speed: Speed) {
   proved require @total() <= max_mass and @has_temperature(recipe)
+  spec step = reaction(recipe, old @mixed, old @progress, (old self).temperature(recipe), speed)
+  claim @mixed == old @mixed - step.0 and @reacted == old @reacted + step.0 and @progress == step.1
+  claim @heat == old @heat + step.0 * recipe.heat
+  claim @layer == old @layer and @quenched == old @quenched
 
-  parts = parts_reacting(recipe, @mixed, @temperature(recipe), speed) + @progress
-  amount = Int(parts / parts_per_mg)
-  @progress = Int(parts % parts_per_mg)
+  (amount, progress) = reaction(recipe, @mixed, @progress, @temperature(recipe), speed)
+  @progress = progress
   @mixed -= amount
   @reacted += amount
   @heat += amount * recipe.heat
@@ -147,9 +150,27 @@ fn effectiveness(unstirred: Speed, speed: Speed) -> Effect {
   100 * unstirred + (100 - unstirred) * speed
 }
 
+// Returns the whole milligrams that react in a second, and the progress that's then left over.
+pub fn reaction(
+  recipe: Recipe,
+  mixed: Mass,
+  progress: Parts,
+  temperature: Temperature,
+  speed: Speed,
+) -> (Mass, Parts) {
+  claim result.0 <= mixed
+
+  // No part is lost or added, so the rounding to milligrams never adds up.
+  claim result.0 * parts_per_mg + result.1
+    == progress + parts_reacting(recipe, mixed, temperature, speed)
+
+  parts = parts_reacting(recipe, mixed, temperature, speed) + progress
+  (Int(parts / parts_per_mg), Int(parts % parts_per_mg))
+}
+
 // The parts of a milligram that react in a second, by the first-order law. Rounding up lets the
 // last milligram react, however cold it is.
-pub fn parts_reacting(recipe: Recipe, mixed: Mass, temperature: Temperature, speed: Speed) -> i128 {
+fn parts_reacting(recipe: Recipe, mixed: Mass, temperature: Temperature, speed: Speed) -> i128 {
   claim min(mixed, 1) <= result <= mixed * parts_per_mg
 
   doublings = F64(temperature - half_life_temperature) / F64(recipe.doubling)
