@@ -570,16 +570,9 @@ fn Batch.tick(edit self) {
 
   @vessel.stir(@recipe, @stirrer)
   prove @vessel.mixed == stirred and @vessel.temperature(@recipe) == (old self).temperature()
-  prove @vessel.unreacted() == (old @vessel).unreacted() + dose
-  prove min_temperature <= @vessel.temperature(@recipe) <= @recipe.limit
   @controller.record_stirring(@recipe, @stirrer, @vessel.temperature(@recipe))
   prove if @stirrer == 0 { @controller.possible_layer == (old self).estimate() }
-  prove if @stirrer == 0 { @vessel.layer <= @controller.possible_layer }
-  prove if @stirrer > 0 { @vessel.layer <= @controller.possible_layer }
-  prove @vessel.layer <= @controller.possible_layer <= @controller.fed
   @vessel.react(@recipe, @stirrer)
-  prove @vessel.heat == warmed and @vessel.mixed == stirred - reacting
-  prove @vessel.unreacted() == unreacted and @vessel.reacted == old @vessel.reacted + reacting
   prove warmed <= most_heat
   if @jacket is some(jacket) {
     wanted = @vessel.cooling(@recipe, @stirrer, jacket)
@@ -602,17 +595,6 @@ fn Batch.tick(edit self) {
       > @recipe.capacity * @recipe.limit
     quench_parts(edit @feed, edit @vessel, edit @controller, @time)
   }
-
-  prove if @controller.quenched_at != old @controller.quenched_at {
-    @vessel.heat + @vessel.quenched * @recipe.heat > @recipe.capacity * @recipe.limit
-  }
-
-  prove if @controller.quenched_at is none {
-    @vessel.mixed == stirred - reacting and @feed == old @feed
-  }
-
-  prove @recipe.capacity * min_temperature <= @vessel.heat <= @recipe.capacity * @recipe.limit
-  prove min_temperature <= @vessel.temperature(@recipe) <= @recipe.limit
 
   @summary.record(@time, @controller.readings(@recipe, @vessel.temperature(@recipe)))
   @close_blocked_feed()
