@@ -186,7 +186,7 @@ These are proved of a batch, for every recipe and any sequence of commands.
   and is cooled, in that order. Mixing, settling and a jacket that isn't held back go at the rates in
   NOTES.md, and the jacket's effect rises evenly with the stirrer's speed.
 - What's due to react in a second is counted in tiny parts of a milligram, and none is lost or added.
-  Whole milligrams react, and the rest is carried to the next second.
+  Whole milligrams react, and the rest is carried to the next second. The amount that's due is only tested.
 - A run stops early only for `UNTIL`, at the first second when the feed is closed and the estimate is
   at most that amount.
 

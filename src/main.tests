@@ -764,6 +764,7 @@ test "whatever fails, a run is saved whole or not at all, and repeating it feeds
   })
 }
 
+// This holds only because the first request is over by then. One that's abandoned needs AFTER.
 test "whatever fails, a portion that's repeated only if `fed` lacks it goes in once" {
   with_server(() => {
     _ = send_all("writer", ["NEW a", "STIR a 100"])
