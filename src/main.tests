@@ -1,9 +1,15 @@
 // The helpers for the tests in scenes/, which run the real main on a simulated network, disk and
 // clock. Each file there has one subject.
-import server/scenarios { write_bytes }
+import server/scenarios { power_loss, start, write_bytes }
 
 pub fn with_server(scenario: fn()) {
   scenarios.run(main, settings: ["--listen", "127.0.0.1:8090"], scenario)
+}
+
+// Whatever wasn't synced is lost, and so is every connection.
+pub fn restart_after_power_loss() {
+  power_loss()
+  start([])
 }
 
 // Sends a request on the named connection, which stays open. Returns the reply, which is empty if

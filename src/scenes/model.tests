@@ -1,8 +1,8 @@
 // Compares the server with a plain map of batches, which has no store and no network.
-import server/scenarios { power_loss, start }
+import server/scenarios
 import ../batch { Batch }
 import ../commands
-import ../main { send, with_server }
+import ../main { restart_after_power_loss, send, with_server }
 import ../protocol
 import ../refusal { Refusal }
 import ../report
@@ -89,8 +89,7 @@ test "through any requests and power failures, the server agrees with a plain ma
 
         expect send("client-{restarts}", line) == expected
       } else {
-        power_loss()
-        start([])
+        restart_after_power_loss()
         restarts += 1
       }
 

@@ -1,7 +1,9 @@
 // Tipping in a weighed portion. repeated_portions.tests has those that are sent again.
 import tasks
-import server/scenarios { power_loss, start }
-import ../main { expect_fields, field, send, send_all, snapshot, with_server }
+import server/scenarios
+import ../main {
+  expect_fields, field, restart_after_power_loss, send, send_all, snapshot, with_server,
+}
 
 with scenarios
 
@@ -13,8 +15,7 @@ test "a test portion lands on top, survives a restart, and reacts only as time p
         + "possible_layer=500.000 fed=500.000 stock=39500.000 removed=0.000 stirrer=100 "
         + "jacket=20.000 quenched_at=none auto=off feed=closed cause=command since=0"
 
-    power_loss()
-    start([])
+    restart_after_power_loss()
     expect send("after", "STATUS t") == status
     expect_fields(send("after", "INSIDE t"), "layer=500.000 mixed=0.000 reacted=0.000")
     expect_fields(

@@ -1,7 +1,7 @@
 // A portion with AFTER goes in once, however often it's sent.
 import tasks
 import server/scenarios { kill, power_loss, set_disk_fault, start, wait, write_bytes }
-import ../main { Few, expect_fields, send, send_all, with_server }
+import ../main { Few, expect_fields, restart_after_power_loss, send, send_all, with_server }
 
 with scenarios
 
@@ -49,8 +49,7 @@ test "a portion with AFTER that's abandoned and sent again goes in once" {
     set_disk_fault(:ok)
     expect_fields(send("owner", "STATUS a"), "time=86400 fed=500.000")
 
-    power_loss()
-    start([])
+    restart_after_power_loss()
     expect send("later", "PORTION a 500 AFTER 0").starts_with("ERR fed ")
     expect_fields(send("later", "portion a 500 after 5e2"), "fed=1000.000")
     expect_fields(send("later", "PORTION a 500"), "fed=1500.000")
@@ -77,8 +76,7 @@ test "whatever fails, a portion with AFTER is in once if either copy got OK or E
     replies = simulate(() => tasks.map_index(2, i => send("client-{i}", request)))
     expect replies.count(reply => reply.starts_with("OK ")) <= 1
 
-    power_loss()
-    start([])
+    restart_after_power_loss()
     again = send("later", request)
     if replies.any(reply => reply.starts_with("OK ") or reply.starts_with("ERR fed ")) {
       expect again.starts_with("ERR fed ")
@@ -140,8 +138,7 @@ test "however often and from wherever portions with AFTER are repeated, each goe
     }
 
     wait(30s)  // Whatever was abandoned has its turn.
-    power_loss()
-    start([])
+    restart_after_power_loss()
     for request in requests { expect send("later", request).starts_with("ERR fed ") }
     expect_fields(send("later", "STATUS a"), "fed=21.001")
   })

@@ -1,6 +1,8 @@
 // What's confirmed is on disk, through restarts and disk faults.
 import server/scenarios { kill, power_loss, send_sigterm, set_disk_fault, start, wait, write_bytes }
-import ../main { expect_fields, field, send, send_all, snapshot, with_server }
+import ../main {
+  expect_fields, field, restart_after_power_loss, send, send_all, snapshot, with_server,
+}
 
 with scenarios
 
@@ -59,20 +61,21 @@ test "whatever fails, a run is saved whole or not at all, and repeating it feeds
   })
 }
 
-// This holds only because the first request is over by then. One that's abandoned needs AFTER.
-test "whatever fails, a portion that's repeated only if `fed` lacks it goes in once" {
+// This tests the store, and isn't a way to recover. A real client can't know that its request has
+// ended, so it needs AFTER (see repeated_portions.tests).
+test "whatever fails, a portion that a later command finds missing doesn't return at a restart" {
   with_server(() => {
     _ = send_all("writer", ["NEW a", "STIR a 100"])
     after = send_all("writer", ["NEW twin", "STIR twin 100", "PORTION twin 1.001"])
     reply = simulate(() => send("writer", "PORTION a 1.001"))
 
+    // Either way the vessel should then hold one portion, as its twin does.
     if field(send("reader", "RUN a FOR 0"), "fed") == "0.000" {
       expect not reply.starts_with("OK")
       _ = send_all("reader", ["PORTION a 1.001"])
     }
 
-    power_loss()
-    start([])
+    restart_after_power_loss()
     expect send("later", "STATUS a") == after
   })
 }
@@ -103,8 +106,7 @@ test "whatever fails, any other change is saved whole or not at all, and is if i
 
     start_feeding()
     reply = simulate(() => send("writer", request))
-    power_loss()
-    start([])
+    restart_after_power_loss()
     seen = snapshot("reader")
     expect seen == after or (seen == before and not reply.starts_with("OK"))
   })

@@ -1,10 +1,11 @@
 // The reaction follows its half-life, however small the amount.
-import server/scenarios { power_loss, start }
-import ../main { expect_fields, field, send, send_all, with_server }
+import server/scenarios
+import ../main { expect_fields, field, restart_after_power_loss, send, send_all, with_server }
 import ../units
 
 with scenarios
 
+// Returns a reply's amount of grams, in mg.
 fn milligrams(reply: Str, key: Str) -> Int {
   units.read_thousandths(field(reply, key)) else panic("the reply has no such amount")
 }
@@ -19,8 +20,7 @@ test "half of a 1 g portion reacts in a half-life, however that's run, and all o
     expect (milligrams(inside, "reacted") - 500).abs() <= 2
 
     for _ in 0..900 { _ = send_all("before", ["RUN u FOR 1"]) }
-    power_loss()
-    start([])
+    restart_after_power_loss()
     for _ in 0..900 { _ = send_all("after", ["RUN u FOR 1"]) }
     expect send("after", "INSIDE u") == inside
 

@@ -1,7 +1,9 @@
 // Unattended runs, with AUTO, UNTIL and SUMMARY.
 import tasks
-import server/scenarios { power_loss, start }
-import ../main { expect_fields, field, send, send_all, snapshot, with_server }
+import server/scenarios
+import ../main {
+  expect_fields, field, restart_after_power_loss, send, send_all, snapshot, with_server,
+}
 
 with scenarios
 
@@ -46,17 +48,23 @@ test "bad requests for the mode, a run's end or a summary change nothing" {
 
 // ## A cold start
 
+// Makes a cold vessel that's warmed and fed at once. No time has passed yet.
+fn set_up_cold_start(name: Str, rate: Int = 100, is_auto: Bool = true) {
+  _ = send_all("client", ["NEW {name} start=20"])
+  if is_auto { _ = send_all("client", ["AUTO {name} ON"]) }
+  _ = send_all("client", ["STIR {name} 100", "JACKET {name} 60", "FEED {name} {rate}"])
+}
+
 test "a cold start runs from end to end, through a restart" {
   with_server(() => {
-    _ = send_all("before", ["NEW d start=20", "AUTO d ON", "STIR d 100", "JACKET d 60"])
-    waiting = send_all("before", ["FEED d 100", "RUN d TO 200"])
+    set_up_cold_start("d")
+    waiting = send("client", "RUN d TO 200")
     expect waiting
       == "OK time=200 temp=46.866 forecast=100.000 limit=100.000 unreacted=10626.800 "
         + "possible_layer=0.000 fed=12677.960 stock=27322.040 removed=-6644080.000 stirrer=100 "
         + "jacket=60.000 quenched_at=none auto=on feed=waiting"
 
-    power_loss()
-    start([])
+    restart_after_power_loss()
     expect send("after", "STATUS d") == waiting
 
     ended = send("after", "RUN d TO 20000 UNTIL 100")
@@ -72,7 +80,7 @@ test "a cold start runs from end to end, through a restart" {
 
 test "with the mode off, the same start is quenched, which ends its run" {
   with_server(() => {
-    _ = send_all("client", ["NEW e start=20", "STIR e 100", "JACKET e 60", "FEED e 100"])
+    set_up_cold_start("e", is_auto: false)
     expect_fields(
       send("client", "RUN e TO 20000 UNTIL 100"),
       "time=150 unreacted=0.000 quenched_at=150 auto=off feed=closed cause=quench since=150",
@@ -87,17 +95,13 @@ test "with the mode off, the same start is quenched, which ends its run" {
 // early.
 test "an unattended run that's split up by restarts matches one that never was" {
   with_server(() => {
-    for name in ["steady", "shaken"] {
-      _ = send_all("client", ["NEW {name} start=20", "AUTO {name} ON", "STIR {name} 100"])
-      _ = send_all("client", ["JACKET {name} 60", "FEED {name} 100"])
-    }
+    for name in ["steady", "shaken"] { set_up_cold_start(name) }
 
     expected = ["RUN steady TO 20000 UNTIL 100", "SUMMARY steady"].map(line => send("client", line))
     var connection = "client"
     for time in [149, 150, 151, 200, 283, 1_312, 1_313] {
       expect_fields(send(connection, "RUN shaken TO {time} UNTIL 100"), "time={time}")
-      power_loss()
-      start([])
+      restart_after_power_loss()
       connection = "after-{time}"
     }
 
@@ -163,8 +167,8 @@ test "a stopped stirrer, AUTO OFF, a cooling failure and a rate that fits each e
 
 test "a waiting feed can be turned down, and goes on at its new rate" {
   with_server(() => {
-    _ = send_all("client", ["NEW d start=20", "AUTO d ON", "STIR d 100", "JACKET d 60"])
-    waiting = send_all("client", ["FEED d 100", "RUN d TO 200"])
+    set_up_cold_start("d")
+    waiting = send("client", "RUN d TO 200")
     expect_fields(waiting, "forecast=100.000 feed=waiting")
     expect send("client", "FEED d 100.001").starts_with("ERR limit ")
     for rate in [100, 1] { expect send("client", "FEED d {rate}") == waiting }
@@ -190,9 +194,9 @@ test "when one client runs a waiting feed as another turns the mode off, one of 
 
 test "a feed that's too fast to fit goes in as fast as is safe, and finishes" {
   with_server(() => {
-    _ = send_all("client", ["NEW g start=20", "AUTO g ON", "STIR g 100", "JACKET g 60"])
+    set_up_cold_start("g", rate: 10_000)
     expect_fields(
-      send_all("client", ["FEED g 10000", "RUN g TO 1"]),
+      send("client", "RUN g TO 1"),
       "forecast=70.150 fed=10000.000 feed=slowed rate=5970.000",
     )
     expect_fields(send("client", "RUN g TO 2"), "forecast=100.000 fed=15970.000 feed=waiting")

@@ -1,7 +1,7 @@
 // Making, listing and dropping vessels.
 import tasks
-import server/scenarios { power_loss, start }
-import ../main { field, send, send_all, with_server }
+import server/scenarios
+import ../main { field, restart_after_power_loss, send, send_all, with_server }
 
 with scenarios
 
@@ -29,8 +29,7 @@ test "when two clients ask for the same name at once, only one gets it" {
 test "a recipe survives a power failure" {
   with_server(() => {
     expect send("before", "NEW a heat=900").starts_with("OK")
-    power_loss()
-    start([])
+    restart_after_power_loss()
     expect field(send("after", "RECIPE a"), "heat") == "900"
     expect send("after", "RECIPE b") == "ERR missing there's no such vessel"
   })
