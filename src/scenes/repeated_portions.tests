@@ -36,6 +36,15 @@ test "ERR fed comes before a portion's other refusals" {
   })
 }
 
+test "AFTER counts the feed, and a new batch starts again" {
+  with_server(() => {
+    _ = send_all("client", ["NEW f", "STIR f 100", "FEED f 1.001", "RUN f TO 10"])
+    expect send("client", "PORTION f 5 AFTER 0").starts_with("ERR fed ")
+    expect_fields(send("client", "PORTION f 5 AFTER 10.01"), "fed=15.010 feed=open rate=1.001")
+    expect_fields(send_all("client", ["DROP f", "NEW f", "PORTION f 5 AFTER 0"]), "fed=5.000")
+  })
+}
+
 test "a portion with AFTER that's abandoned and sent again goes in once" {
   with_server(() => {
     _ = send_all("owner", ["NEW a", "STIR a 100"])

@@ -43,3 +43,24 @@ test "a cold batch on the bench builds up until its feed is stopped" {
     expect (milligrams(status, "fed") - 20_031).abs() <= 5
   })
 }
+
+test "a milligram that's partly reacted outlasts a restart and a portion" {
+  with_server(() => {
+    _ = send_all("before", ["NEW m start=25", "STIR m 100", "PORTION m 0.001", "RUN m TO 2000"])
+    restart_after_power_loss()
+    _ = send_all("after", ["PORTION m 0.001"])
+    expect_fields(send_all("after", ["RUN m TO 2298", "INSIDE m"]), "mixed=0.002 reacted=0.000")
+    expect_fields(send_all("after", ["RUN m TO 2299", "INSIDE m"]), "mixed=0.001 reacted=0.001")
+  })
+}
+
+test "the estimate keeps a portion whose heat is too little for the thermometer to show" {
+  with_server(() => {
+    _ = send_all("client", ["NEW z capacity=100000000 heat=100", "STIR z 100", "PORTION z 500"])
+    expect_fields(
+      send("client", "RUN z FOR 86400 UNTIL 1"),
+      "time=86400 forecast=60.001 unreacted=500.000",
+    )
+    expect_fields(send("client", "INSIDE z"), "mixed=0.000 reacted=500.000")
+  })
+}

@@ -91,6 +91,24 @@ test "with the mode off, the same start is quenched, which ends its run" {
   })
 }
 
+test "AUTO OFF under a held-back jacket quenches a second later, which the summary doesn't show" {
+  with_server(() => {
+    set_up_cold_start("d")
+    expect_fields(
+      send_all("client", ["RUN d TO 200", "AUTO d OFF"]),
+      "quenched_at=none feed=closed cause=limit since=200",
+    )
+    expect_fields(
+      send("client", "RUN d FOR 1"),
+      "temp=47.051 quenched_at=201 cause=limit since=200",
+    )
+    expect_fields(
+      send("client", "SUMMARY d"),
+      "max_forecast=100.000 max_forecast_at=150 waited=50 held_back=51",
+    )
+  })
+}
+
 // This passes through a held-back jacket, a feed that waits and goes on, and a run that stops
 // early.
 test "an unattended run that's split up by restarts matches one that never was" {
@@ -217,5 +235,30 @@ test "a dose is cut only with the mode on, and with a tenth of the margin to spa
     _ = send_all("client", ["AUTO h ON", "FEED h 9000"])
     expect_fields(send("client", "PORTION h 7800"), "forecast=99.000 feed=slowed rate=200.000")
     expect_fields(send("client", "PORTION h 0.001"), "forecast=99.001 feed=waiting")
+  })
+}
+
+test "a fast feed finishes under a hot jacket" {
+  with_server(() => {
+    _ = send_all("client", ["NEW w", "AUTO w ON", "STIR w 100", "JACKET w 89", "FEED w 3000"])
+    expect_fields(
+      send("client", "RUN w FOR 86400 UNTIL 1"),
+      "time=4246 unreacted=0.902 fed=40000.000 feed=closed cause=complete since=4225",
+    )
+    expect_fields(
+      send("client", "SUMMARY w"),
+      "max_temp=99.531 max_temp_at=4231 waited=4063 held_back=86",
+    )
+  })
+}
+
+test "a feed that's turned down until it fits is no longer cut, and doesn't need AUTO" {
+  with_server(() => {
+    _ = send_all("client", ["NEW h", "AUTO h ON", "STIR h 100"])
+    expect_fields(send("client", "FEED h 9000"), "feed=slowed rate=8000.000")
+    expect_fields(send("client", "FEED h 8000"), "feed=open rate=8000.000")
+    expect_fields(send("client", "AUTO h OFF"), "feed=open rate=8000.000")
+    expect send("client", "FEED h 8000.001").starts_with("ERR limit ")
+    expect_fields(send("client", "RUN h FOR 1"), "fed=8000.000 feed=closed cause=limit since=1")
   })
 }
