@@ -6,11 +6,9 @@ import server/listener
 import server/rules
 import server/saved_state
 import ./protocol { Request }
-import ./refusal { Refusal }
+import ./refusal { Refusal, max_line_size }
 import ./report
 import ./state { State, database, list_memory }
-
-const max_line_size = 1_024
 
 pub const options: listener.Options = listener.Options {
   idle_timeout: 30m,  // People type these commands, and think between them.
@@ -20,45 +18,47 @@ pub const options: listener.Options = listener.Options {
 
 pub fn handle_connection(edit connection: listener.Connection) {
   loop {
-    connection.mark_idle()  // A shutdown doesn't wait for a connection that is between requests.
-    line = connection.read_line(max_line_size) catch reason {
-      // No more of the line will be read, but the client may still be listening.
-      if reason is :closed | :idle | :draining and not connection.buffered().trim().is_empty() {
-        connection.send("ERR cut the last line had no newline, so it didn't run\n")
-        connection.mark_idle()  // Otherwise a shutdown resets the connection, and replies are lost.
-      }
-
-      fail reason
-    }
-
+    line = next_line(edit connection)
     if line.trim().is_empty() { continue }
 
-    reply = {
-      request = protocol.parse(line)
-
-      // Every other reply is small. This one has to wait its turn when memory is short.
-      if request is :list { connection.reserve_memory(list_memory) }
-      respond(request)
-    } catch e {
-      match e {
-        // The client may be speaking another protocol, so its later lines mustn't run as commands.
-        Refusal(:unknown) => return connection.send("{refusal_line(:unknown)}\n")
-        Refusal(reason) => refusal_line(reason)
-        error.Error(failure) => {
-          // The commands that were sent after this one may depend on it, so they don't run either.
-          Log.line("can't save a change: {failure}")
-          return connection.send("ERR down the command may or may not have been saved\n")
-        }
-        listener.EndReason(reason) => fail reason
-      }
+    reply = answer(edit connection, line) catch Refusal(refusal) {
+      if refusal.hangs_up { return connection.send(refusal.line()) }
+      refusal.line()
     }
 
-    connection.send("{reply}\n")
+    connection.send(reply)
     connection.flush()  // If the next command has already arrived, this mustn't wait for its save.
   }
 }
 
-fn refusal_line(reason: Refusal) -> Text { "ERR {reason.name} {reason.explanation}" }
+// Fails when the connection ends, after refusing a line that was left unfinished.
+fn next_line(edit connection: listener.Connection) -> List<u8> {
+  connection.mark_idle()  // A shutdown doesn't wait for a connection that is between requests.
+  connection.read_line(max_line_size) catch reason {
+    // No more of the line will be read, but the client may still be listening.
+    if reason is :closed | :idle | :draining and not connection.buffered().trim().is_empty() {
+      connection.send(Refusal.cut.line())
+      connection.mark_idle()  // Otherwise a shutdown resets the connection, and replies are lost.
+    }
+
+    fail reason
+  }
+}
+
+// Carries out a line's request, and returns its OK line.
+fn answer(edit connection: listener.Connection, line: [u8]) -> Text {
+  request = protocol.parse(line)
+
+  // Every other reply is small. This one has to wait its turn when memory is short.
+  if request is :list { connection.reserve_memory(list_memory) }
+
+  reply = respond(request) catch error.Error(failure) {
+    Log.line("can't save a change: {failure}")
+    fail Refusal.down
+  }
+
+  "{reply}\n"
+}
 
 fn respond(request: Request) -> Text {
   // The only change that's made is the one that was asked for, and it's made once.
@@ -110,10 +110,11 @@ fn respond(request: Request) -> Text {
   }
 }
 
+// The listener calls this just before it closes a connection.
 pub fn send_goodbye(socket: net.Conn, reason: listener.EndReason) {
   match reason {
-    :full => _ = Net.write(socket, "ERR busy the server is short of connections or memory\n")
-    :too_long => _ = Net.write(socket, "ERR long a line may have {max_line_size} bytes\n")
+    :full => _ = Net.write(socket, Refusal.busy.line())
+    :too_long => _ = Net.write(socket, Refusal.long.line())
     :draining | :idle | :stopped(_) | :closed | :aborted => {}
   }
 }

@@ -1,6 +1,7 @@
 // How a refusal is worded, and what becomes of the requests behind it.
 import server/scenarios { write_bytes }
 import ../main { expect_fields, send, send_all, with_server }
+import ../refusal { Refusal }
 
 with scenarios
 
@@ -18,6 +19,37 @@ test "a batch's refusals are given word for word" {
 
     _ = send_all("client", ["STIR r 30", "JACKET r OFF"])
     expect send("client", "FEED r 1") == "ERR cooling the cooling has failed"
+  })
+}
+
+// Other tests bring about `cut` and `down`, and test/run.py brings about `busy` and `full`.
+test "the server hangs up after just the refusals that say so" {
+  (request, refusal) = each(
+    ("BOIL a", Refusal.unknown),
+    ("LIST{" ".repeat(1_021)}", Refusal.long),
+    ("STATUS", Refusal.args),
+    ("STATUS A", Refusal.bad),
+    ("NEW b start=100", Refusal.recipe),
+    ("NEW a", Refusal.exists),
+    ("STATUS b", Refusal.missing),
+    ("PORTION a 1 AFTER 0", Refusal.fed),
+    ("PORTION empty 1", Refusal.complete),
+    ("PORTION a 40000", Refusal.stock),
+    ("RUN a TO 0", Refusal.past),
+    ("PORTION a 8000", Refusal.limit),
+    ("FEED a 1", Refusal.stirrer),
+    ("STIR a 31", Refusal.layer),
+    ("FEED uncooled 1", Refusal.cooling),
+    ("JACKET a 101", Refusal.hot),
+    ("FEED ended 1", Refusal.quenched),
+  )
+  with_server(() => {
+    _ = send_all("owner", ["NEW a", "PORTION a 1", "RUN a FOR 1", "NEW ended", "QUENCH ended"])
+    _ = send_all("owner", ["NEW empty charge=1", "PORTION empty 1"])
+    _ = send_all("owner", ["NEW uncooled", "STIR uncooled 100", "JACKET uncooled OFF"])
+    reply = write_bytes("client", "{request}\n", 1s)
+    expect reply.bytes() == refusal.line()
+    expect reply.is_closed() == refusal.hangs_up
   })
 }
 
