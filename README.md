@@ -74,7 +74,7 @@ A name is 1 to 32 of `a-z`, `0-9`, `-` and `_`.
 | `STIR name percent` | Sets the stirrer, from 0 to 100. While there may be a layer, it can't be turned up past 30 |
 | `JACKET name degrees` | Sets the jacket, from -50 to the limit. `OFF` in place of degrees is a total cooling failure |
 | `QUENCH name` | Destroys what hasn't reacted, and ends the feed for good |
-| `AUTO name ON`, `AUTO name OFF` | Switches the mode in which the feed is cut or waits, and the jacket is held back. It begins off |
+| `AUTO name ON`, `AUTO name OFF` | With it on, the feed is cut or waits, and the jacket is held back. It begins off |
 | `RUN name FOR seconds`, `RUN name TO second` | Moves the vessel's clock, by up to 86,400 s. Nothing else does |
 | `RUN … UNTIL grams` | Either run, but it stops as soon as the feed is closed and `unreacted` is at most that, from 0 to 10^7 |
 | `STATUS name` | What the controller knows. It's also the reply to each request above |

@@ -101,7 +101,7 @@ pub type Batch {
     @feed == old @feed or (old @feed is :open(_) and @feed is :closed(_, _))
   }
 
-  // With the mode off, a feed is never left waiting.
+  // With AUTO off, a feed is never left waiting.
   claim every method {
     if @is_waiting() and not @is_auto { (old self).is_waiting() and not old @is_auto }
   }
@@ -123,7 +123,7 @@ pub type Batch {
     }
   }
 
-  // With the mode on, it comes only if it's asked for.
+  // With AUTO on, it comes only if it's asked for.
   claim every method except [quench] {
     if old @is_auto { @controller.quenched_at == old @controller.quenched_at }
   }
@@ -211,7 +211,7 @@ pub fn Batch.pace(self) -> Pace {
 pub fn Batch.is_waiting(self) -> Bool {
   claim result == (@feed is :open(rate) and @controller.pace(@recipe, rate, @is_auto) is :stopped)
 
-  // With the mode on, it never waits with room to spare, whatever its rate.
+  // With AUTO on, it never waits with room to spare, whatever its rate.
   claim if result and @is_auto {
     10 * (@recipe.limit - @forecast()) < @recipe.margin or @controller.would_pass_limit(@recipe, 1)
   }
@@ -322,12 +322,12 @@ pub spec fn is_portion_added(before: Batch, after: Batch, amount: Int) -> Bool {
     and after.vessel.heat == before.vessel.heat
 }
 
-// With `after`, it goes in only if just that much has been fed, so a repeat adds nothing.
-pub fn Batch.add_portion(edit self, amount: PositiveMass, after: Mass? = none) {
+// With `expected_fed`, it goes in only if just that much has been fed, so a repeat adds nothing.
+pub fn Batch.add_portion(edit self, amount: PositiveMass, expected_fed: Mass? = none) {
   claim if succeeds { is_portion_added(old self, self, amount) } else { self == old self }
 
   // It's refused only for a reason, and the one that's given is the first that's true.
-  claim if after is some(fed) and fed != old @controller.fed {
+  claim if expected_fed is some(fed) and fed != old @controller.fed {
     fails :fed
   } else if old @controller.quenched_at is not none {
     fails :quenched
@@ -347,7 +347,7 @@ pub fn Batch.add_portion(edit self, amount: PositiveMass, after: Mass? = none) {
   claim @summary.unreacted.follows(old @summary.unreacted, @time, @estimate())
   claim @summary.waited == old @summary.waited and @summary.held_back == old @summary.held_back
 
-  if after is some(fed) and fed != @controller.fed { fail Refusal.fed }
+  if expected_fed is some(fed) and fed != @controller.fed { fail Refusal.fed }
   if @controller.is_quenched() { fail Refusal.quenched }
   if @stock() == 0 { fail Refusal.complete }
   if amount > @stock() { fail Refusal.stock }
@@ -386,7 +386,7 @@ pub fn Batch.lose_cooling(edit self) {
   @jacket = none
 }
 
-// Whether the feed is open only because the mode lets it wait or cuts its dose.
+// Whether the feed is open only because AUTO lets it wait or cuts its dose.
 pub spec fn Batch.needs_auto(self) -> Bool {
   @feed is :open(rate) and @controller.pace(@recipe, rate, false) is :stopped
 }
@@ -409,12 +409,12 @@ pub fn Batch.quench(edit self) {
   claim @vessel.reacted == old @vessel.reacted and @vessel.heat == old @vessel.heat
 
   if not @controller.is_quenched() {
-    quench_parts(edit @feed, edit @vessel, edit @controller, @time)
+    carry_out_quench(edit @feed, edit @vessel, edit @controller, @time)
   }
 }
 
-// This takes a batch's parts, since `tick` calls it on one that doesn't meet its claims yet.
-fn quench_parts(edit feed: Feed, edit vessel: Vessel, edit controller: Controller, time: Size) {
+// This takes a batch's fields, since `tick` calls it on one that doesn't meet its claims yet.
+fn carry_out_quench(edit feed: Feed, edit vessel: Vessel, edit controller: Controller, time: Size) {
   proved require vessel.total() <= max_mass
   claim feed.is_shut_from(old feed, :quench, time) and controller.quenched_at == time
   claim vessel.quenched == old vessel.quenched + old vessel.layer + old vessel.mixed
@@ -484,7 +484,7 @@ pub spec fn after_seconds(batch: Batch, seconds: Int) -> Batch {
   if seconds <= 0 { batch } else { after_a_second(after_seconds(batch, seconds - 1)) }
 }
 
-// A batch, with its mode, its feed and its summary, is the same however a run is split up.
+// A batch, with its settings, its feed and its summary, is the same however a run is split up.
 pub proof fn runs_add_up(batch: Batch, first: Size, second: Size) {
   claim after_seconds(after_seconds(batch, first), second) == after_seconds(batch, first + second)
 
@@ -517,7 +517,7 @@ fn Batch.tick(edit self) {
   claim @vessel.reacted == old @vessel.reacted + reacting and @vessel.progress == reacted.1
   claim if @controller.quenched_at is none { @vessel.mixed == stirred - reacting }
 
-  // The jacket has its whole effect, unless the mode is on and that would pass the limit. Then it
+  // The jacket has its whole effect, unless AUTO is on and that would pass the limit. Then it
   // leaves the batch just enough room for what's unreacted.
   spec unheld = if old @jacket is some(jacket) {
     warmed - heat_removed(old @recipe, old @stirrer, jacket, warmed)
@@ -542,7 +542,7 @@ fn Batch.tick(edit self) {
       == max(old @controller.possible_layer + added - @recipe.mixing_at(@stirrer), 0)
   }
 
-  // An open feed closes just when it can't go on, and for the true cause. With the mode on, the
+  // An open feed closes just when it can't go on, and for the true cause. With AUTO on, the
   // limit isn't one.
   claim if old @feed is :open(rate) {
     if @controller.quenched_at is not none {
@@ -593,7 +593,7 @@ fn Batch.tick(edit self) {
     prove @vessel.quenched == 0 and not @is_auto and @controller.removed < old @controller.removed
     prove @vessel.heat + (@vessel.layer + @vessel.mixed) * @recipe.heat
       > @recipe.capacity * @recipe.limit
-    quench_parts(edit @feed, edit @vessel, edit @controller, @time)
+    carry_out_quench(edit @feed, edit @vessel, edit @controller, @time)
   }
 
   @summary.record(@time, @controller.readings(@recipe, @vessel.temperature(@recipe)))

@@ -217,7 +217,7 @@ test "a run that doesn't get down to its amount takes all of its seconds" {
   expect batch.time == 150
 }
 
-test "switching the mode leaves alone a feed that isn't waiting" {
+test "switching AUTO leaves alone a feed that isn't waiting" {
   var batch = feeding(cold, 50_000)
   batch.set_auto(true)
   batch.run(380)
@@ -253,13 +253,13 @@ fn held_back() -> Batch {
   batch
 }
 
-test "with the mode on, warming a loaded batch lets all of it react" {
+test "with AUTO on, warming a loaded batch lets all of it react" {
   var batch = held_back()
   batch.run(86_400)
   expect batch.vessel.reacted == batch.controller.fed and not batch.controller.is_quenched()
 }
 
-test "turning the mode off under a jacket that's held back quenches the batch a second later" {
+test "turning AUTO off under a jacket that's held back quenches the batch a second later" {
   var batch = held_back()
   batch.set_auto(false)
   expect not batch.controller.is_quenched()

@@ -10,7 +10,7 @@ pub type RunLength = Int where 0 <= it <= 86_400
 pub type Command =
   | open_feed(PositiveMass)
   | close_feed
-  | portion(amount: PositiveMass, after: Mass?)
+  | portion(amount: PositiveMass, expected_fed: Mass?)
   | stir(Speed)
   | jacket(Temperature)
   | lose_cooling
@@ -27,9 +27,9 @@ pub spec fn is_carried_out(command: Command, before: Batch, after: Batch) -> Boo
     and after.vessel == before.vessel
     and after.controller == before.controller
 
-  has_mode = after.is_auto == if command is :auto(is_on) { is_on } else { before.is_auto }
+  has_auto = after.is_auto == if command is :auto(is_on) { is_on } else { before.is_auto }
 
-  has_mode and match command {
+  has_auto and match command {
     :open_feed(rate) => after.feed == :open(rate) and has_stirrer and has_jacket and has_contents
     :close_feed =>
       closes_feed(:command, before, after) and has_stirrer and has_jacket and has_contents
@@ -77,7 +77,7 @@ pub spec fn must_refuse(batch: Batch, command: Command) -> Bool {
       or batch.stirrer == 0
       or batch.jacket is none
       or batch.controller.pace(batch.recipe, rate, batch.is_auto) is :stopped
-    :portion(amount, after) => (after is some(fed) and fed != batch.controller.fed)
+    :portion(amount, expected_fed) => (expected_fed is some(fed) and fed != batch.controller.fed)
       or batch.controller.quenched_at is not none
       or batch.controller.fed + amount > batch.recipe.charge
       or batch.controller.would_pass_limit(batch.recipe, amount)
@@ -93,7 +93,7 @@ pub fn apply(edit batch: Batch, command: Command) fails Refusal {
   claim fails == must_refuse(old batch, command)
 
   // The next claims are about harm, and cover any command that's added later.
-  // A batch isn't quenched while it could survive or has the mode on, unless that was the command.
+  // A batch isn't quenched while it could survive or has AUTO on, unless that was the command.
   claim if command is not :quench
       and batch.controller.quenched_at != old batch.controller.quenched_at {
     batch.time > old batch.time and batch.needed_its_quench() and not old batch.is_auto
@@ -120,7 +120,7 @@ pub fn apply(edit batch: Batch, command: Command) fails Refusal {
   match command {
     :open_feed(rate) => batch.open_feed(rate)
     :close_feed => batch.close_feed()
-    :portion(amount, after) => batch.add_portion(amount, after)
+    :portion(amount, expected_fed) => batch.add_portion(amount, expected_fed)
     :stir(speed) => batch.set_stirrer(speed)
     :jacket(temperature) => batch.set_jacket(temperature)
     :lose_cooling => batch.lose_cooling()

@@ -69,7 +69,7 @@ fn expect_safe(batch: Batch, fed: Int) {
   if batch.stirrer == 0 { expect batch.next_dose() == 0 }
 }
 
-// Runs a second, beside a twin that has the mode off. But for cutting a dose, the mode may
+// Runs a second, beside a twin that has AUTO off. But for cutting a dose, AUTO may
 // change the second only if the twin is quenched in it, and then by no more than it has to.
 fn run_beside_twin(edit batch: Batch) {
   before = copy batch
@@ -187,7 +187,7 @@ test "the rules hold for a cold start whose jacket is held back" (steps: List<St
 type FastRate = Int where 100_000 <= it <= units.max_mass
 type SafeJacket = Int where 60_000 <= it <= 98_000
 
-test "with the mode on, a fast feed finishes if the jacket leaves it room" (
+test "with AUTO on, a fast feed finishes if the jacket leaves it room" (
   rate: FastRate,
   jacket: SafeJacket,
 ) {

@@ -5,11 +5,11 @@ import ./recipe { Degrees, PositiveMass, Recipe }
 import ./summary { Readings }
 import ./units { Energy, Mass, Speed, Temperature, max_energy, max_mass }
 
-// The feed never slows to less than one part in this many. If even that builds up, it's stopped.
-const slowest_parts = 10
+// The feed never slows below its rate divided by this, though a dose that's cut may be less.
+const slowest_divisor = 10
 
-// A dose is cut to fit only while one part of the margin in this many is left below the limit.
-const spare_parts = 10
+// A dose is cut to fit only while the margin divided by this is left below the limit.
+const spare_divisor = 10
 
 // What the feed may do in the next second, and how many mg it adds.
 pub type Pace = full(Mass) | slowed(Mass) | stopped
@@ -141,7 +141,7 @@ fn slowed_rate(rate: PositiveMass, room: Int, margin: Degrees) -> PositiveMass {
   claim result <= rate and 10 * result >= rate and result * margin >= rate * min(room, margin)
   claim 10 * (result - 1) < rate or (result - 1) * margin < rate * room
 
-  max((rate * room.clamp(0, margin)).ceil_div(margin), rate.ceil_div(slowest_parts))
+  max((rate * room.clamp(0, margin)).ceil_div(margin), rate.ceil_div(slowest_divisor))
 }
 
 // With `may_cut`, a dose that doesn't fit is cut to what does, if there's room to spare.
@@ -181,7 +181,7 @@ pub fn Controller.pace(self, recipe: Recipe, rate: PositiveMass, may_cut: Bool) 
     return if room < recipe.margin { :slowed(dose) } else { :full(dose) }
   }
 
-  if not may_cut or room * spare_parts < recipe.margin { return :stopped }
+  if not may_cut or room * spare_divisor < recipe.margin { return :stopped }
   most = @heat_room(recipe) / recipe.heat
   if most > 0 { :slowed(most) } else { :stopped }
 }

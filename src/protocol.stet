@@ -53,7 +53,7 @@ pub fn parse(line: [u8]) -> Request fails Refusal {
     (:portion, [name, grams]) => :command(parse_name(name), parse_portion(grams, none))
     (:portion, [name, grams, word, fed]) if word.equals_no_case_ascii("AFTER") =>
       :command(parse_name(name), parse_portion(grams, fed))
-    (:stir, [name, speed]) => :command(parse_name(name), :stir(in_range(Speed.of(whole(speed)))))
+    (:stir, [name, speed]) => :command(parse_name(name), parse_stir(speed))
     (:jacket, [name, setting]) => :command(parse_name(name), parse_jacket(setting))
     (:quench, [name]) => :command(parse_name(name), :quench)
     (:auto, [name, setting]) => :command(parse_name(name), parse_auto(setting))
@@ -73,24 +73,27 @@ pub fn parse(line: [u8]) -> Request fails Refusal {
 
 fn parse_name(word: Str) -> Name { Name.of(word) else fail Refusal.bad }
 
-fn whole(word: Str) -> Int { word.to_int() else fail Refusal.bad }
+fn parse_whole(word: Str) -> Int { word.to_int() else fail Refusal.bad }
 
-fn fine(word: Str) -> Int { read_thousandths(word) else fail Refusal.bad }
+// Reads grams as mg, or degrees as m°C.
+fn parse_thousandths(word: Str) -> Int { read_thousandths(word) else fail Refusal.bad }
 
 fn in_range<T>(take value: T?) -> T { value else fail Refusal.bad }
 
 fn parse_feed(word: Str) -> Command {
-  rate = fine(word)
+  rate = parse_thousandths(word)
   if rate == 0 { :close_feed } else { :open_feed(in_range(PositiveMass.of(rate))) }
 }
 
 fn parse_portion(grams: Str, fed: Str?) -> Command {
-  :portion(in_range(PositiveMass.of(fine(grams))), parse_optional_mass(fed))
+  :portion(in_range(PositiveMass.of(parse_thousandths(grams))), parse_optional_mass(fed))
 }
+
+fn parse_stir(word: Str) -> Command { :stir(in_range(Speed.of(parse_whole(word)))) }
 
 fn parse_jacket(word: Str) -> Command {
   if word.equals_no_case_ascii("OFF") { return :lose_cooling }
-  :jacket(in_range(Temperature.of(fine(word))))
+  :jacket(in_range(Temperature.of(parse_thousandths(word))))
 }
 
 fn parse_auto(word: Str) -> Command {
@@ -103,15 +106,15 @@ fn parse_auto(word: Str) -> Command {
 
 fn parse_run(how: Str, seconds: Str, grams: Str?) -> Command {
   match how.upper_ascii() {
-    "FOR" => :run_for(in_range(RunLength.of(whole(seconds))), parse_optional_mass(grams))
-    "TO" => :run_to(in_range(Size.of(whole(seconds))), parse_optional_mass(grams))
+    "FOR" => :run_for(in_range(RunLength.of(parse_whole(seconds))), parse_optional_mass(grams))
+    "TO" => :run_to(in_range(Size.of(parse_whole(seconds))), parse_optional_mass(grams))
     else => fail Refusal.args
   }
 }
 
-fn parse_optional_mass(grams: Str?) -> Mass? { in_range(Mass.of(fine(try grams))) }
+fn parse_optional_mass(grams: Str?) -> Mass? { in_range(Mass.of(parse_thousandths(try grams))) }
 
-// Each word is `key=value`, and replaces that part of the standard recipe.
+// Each word is `key=value`, and replaces that value in the standard recipe.
 fn parse_recipe(words: [Str]) -> Recipe {
   var charge = recipe.standard.charge, heat = recipe.standard.heat
   var half_life = recipe.standard.half_life, doubling = recipe.standard.doubling
@@ -126,16 +129,16 @@ fn parse_recipe(words: [Str]) -> Recipe {
     if not seen.add(key) { fail Refusal.args }
 
     match key {
-      "charge" => charge = in_range(PositiveMass.of(fine(value)))
-      "heat" => heat = in_range(ReactionHeat.of(whole(value)))
-      "half_life" => half_life = in_range(HalfLife.of(whole(value)))
-      "doubling" => doubling = in_range(Degrees.of(fine(value)))
-      "capacity" => capacity = in_range(HeatCapacity.of(whole(value)))
-      "cooling" => cooling = in_range(Conductance.of(whole(value)))
-      "mixing" => mixing = in_range(PositiveMass.of(fine(value)))
-      "start" => start = in_range(Temperature.of(fine(value)))
-      "limit" => limit = in_range(Temperature.of(fine(value)))
-      "margin" => margin = in_range(Degrees.of(fine(value)))
+      "charge" => charge = in_range(PositiveMass.of(parse_thousandths(value)))
+      "heat" => heat = in_range(ReactionHeat.of(parse_whole(value)))
+      "half_life" => half_life = in_range(HalfLife.of(parse_whole(value)))
+      "doubling" => doubling = in_range(Degrees.of(parse_thousandths(value)))
+      "capacity" => capacity = in_range(HeatCapacity.of(parse_whole(value)))
+      "cooling" => cooling = in_range(Conductance.of(parse_whole(value)))
+      "mixing" => mixing = in_range(PositiveMass.of(parse_thousandths(value)))
+      "start" => start = in_range(Temperature.of(parse_thousandths(value)))
+      "limit" => limit = in_range(Temperature.of(parse_thousandths(value)))
+      "margin" => margin = in_range(Degrees.of(parse_thousandths(value)))
       else => fail Refusal.args
     }
   }

@@ -71,8 +71,7 @@ test "every command is read as it was written" (command: Command) {
   line = match command {
     :open_feed(rate) => "FEED a {rate / 1_000}.{(rate % 1_000).zero_pad(3)}"
     :close_feed => "FEED a 0.000"
-    :portion(amount, after) =>
-      "PORTION a {amount / 1_000}.{(amount % 1_000).zero_pad(3)}{optional_words("AFTER", after)}"
+    :portion(amount, expected_fed) => "PORTION a {amount / 1_000}.{(amount % 1_000).zero_pad(3)}{optional_words("AFTER", expected_fed)}"
     :stir(speed) => "STIR a {speed}"
     :jacket(temperature) => "JACKET a {(F64(temperature) / 1_000.0).to_fixed(3)}"
     :lose_cooling => "JACKET a OFF"

@@ -7,8 +7,8 @@ import ./units {
 
 const half_life_temperature = 25_000
 
-// Without stirring, one part in this many separates into a layer each second.
-const settling_parts = 120
+// Without stirring, what's mixed divided by this separates into a layer each second.
+const settling_divisor = 120
 
 // The percentages of the reaction's speed and of the jacket's cooling that need no stirring.
 const unstirred_reaction = 10
@@ -20,8 +20,8 @@ type Effect = Int where 0 <= it <= full_effect
 
 const ln_2 = F64(2).ln()
 
-// The reaction is followed in parts so small that one too many in every second that a clock can
-// count would come to 1/16 mg.
+// The reaction is followed in parts of a milligram, so small that one too many in every second that
+// a clock can count would come to 1/16 mg.
 pub const parts_per_mg = 1 << 60
 type Parts = Int where 0 <= it < parts_per_mg
 
@@ -88,7 +88,7 @@ pub fn Vessel.stir(edit self, recipe: Recipe, speed: Speed) {
   proved require @total() <= max_mass
 
   if speed == 0 {
-    settled = @mixed.ceil_div(settling_parts)
+    settled = @mixed.ceil_div(settling_divisor)
     @mixed -= settled
     @layer += settled
   } else {

@@ -25,7 +25,7 @@ test "a test portion lands on top, survives a restart, and reacts only as time p
   })
 }
 
-test "an open feed carries on beside a portion, with the mode on or off" {
+test "an open feed carries on beside a portion, with AUTO on or off" {
   is_auto = each(false, true)
   with_server(() => {
     _ = send_all("client", ["NEW u"])

@@ -25,7 +25,7 @@ test "UNTIL lets no time pass if it's met, and isn't met while the feed is open"
   })
 }
 
-test "bad requests for the mode, a run's end or a summary change nothing" {
+test "bad requests for AUTO, a run's end or a summary change nothing" {
   with_server(() => {
     _ = send_all("client", ["NEW a", "STIR a 100", "FEED a 20", "RUN a FOR 50"])
     before = snapshot("client")
@@ -78,7 +78,7 @@ test "a cold start runs from end to end, through a restart" {
   })
 }
 
-test "with the mode off, the same start is quenched, which ends its run" {
+test "with AUTO off, the same start is quenched, which ends its run" {
   with_server(() => {
     set_up_cold_start("e", is_auto: false)
     expect_fields(
@@ -195,7 +195,7 @@ test "a waiting feed can be turned down, and goes on at its new rate" {
   })
 }
 
-test "when one client runs a waiting feed as another turns the mode off, one of them is first" {
+test "when one client runs a waiting feed as another turns AUTO off, one of them is first" {
   with_server(() => {
     start_waiting("c")
     _ = simulate(
@@ -225,7 +225,7 @@ test "a feed that's too fast to fit goes in as fast as is safe, and finishes" {
   })
 }
 
-test "a dose is cut only with the mode on, and with a tenth of the margin to spare" {
+test "a dose is cut only with AUTO on, and with a tenth of the margin to spare" {
   with_server(() => {
     _ = send_all("client", ["NEW h", "STIR h 100"])
     expect send("client", "FEED h 9000").starts_with("ERR limit ")
