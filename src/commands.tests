@@ -245,22 +245,8 @@ test "the rules hold at the ends of every range" {
   ])
 }
 
-test "a command that closes the feed is shown as the cause" {
-  (command, cause) = each(
-    (Command.close_feed, Cause.command),
-    (Command.stir(0), Cause.stirrer),
-    (Command.lose_cooling, Cause.cooling),
-    (Command.quench, Cause.quench),
-  )
-  var batch = Batch(recipe.standard)
-  for step in [Command.stir(100), :open_feed(10_000), :run_for(7, none), command] {
-    apply(edit batch, step)
-  }
-
-  expect batch.feed == :closed(cause, 7)
-}
-
-test "a command that closes an open feed closes a waiting one, and is shown as the cause" {
+test "a command that closes an open or waiting feed is shown as the cause" {
+  (is_waiting, rate) = each((false, 10_000), (true, 8_000_000))
   (command, cause) = each(
     (Command.close_feed, Cause.command),
     (Command.stir(0), Cause.stirrer),
@@ -269,11 +255,12 @@ test "a command that closes an open feed closes a waiting one, and is shown as t
     (Command.auto(false), Cause.limit),
   )
   var batch = Batch(recipe.standard)
-  for step in [Command.auto(true), :stir(100), :open_feed(8_000_000), :run_for(7, none)] {
+  for step in [Command.auto(is_waiting), :stir(100), :open_feed(rate), :run_for(7, none)] {
     apply(edit batch, step)
   }
 
-  expect batch.is_waiting()
+  expect batch.is_waiting() == is_waiting
   apply(edit batch, command)
-  expect batch.feed == :closed(cause, 7)
+  stays_open = command is :auto(_) and not is_waiting
+  expect batch.feed == if stays_open { :open(rate) } else { :closed(cause, 7) }
 }

@@ -1,3 +1,5 @@
+import ./units { decimal }
+
 expect parse("new a") == :new("a", recipe.standard)
 
 expect parse("NEW a limit=80.5 start=-10")
@@ -64,16 +66,16 @@ expect parse("PORTION a 0 AFTER 0") fails :bad
 
 fn optional_words(word: Str, amount: Mass?) -> Text {
   mass = amount else return ""
-  " {word} {mass / 1_000}.{(mass % 1_000).zero_pad(3)}"
+  " {word} {decimal(mass)}"
 }
 
 test "every command is read as it was written" (command: Command) {
   line = match command {
-    :open_feed(rate) => "FEED a {rate / 1_000}.{(rate % 1_000).zero_pad(3)}"
+    :open_feed(rate) => "FEED a {decimal(rate)}"
     :close_feed => "FEED a 0.000"
-    :portion(amount, expected_fed) => "PORTION a {amount / 1_000}.{(amount % 1_000).zero_pad(3)}{optional_words("AFTER", expected_fed)}"
+    :portion(amount, fed) => "PORTION a {decimal(amount)}{optional_words("AFTER", fed)}"
     :stir(speed) => "STIR a {speed}"
-    :jacket(temperature) => "JACKET a {(F64(temperature) / 1_000.0).to_fixed(3)}"
+    :jacket(temperature) => "JACKET a {decimal(temperature)}"
     :lose_cooling => "JACKET a OFF"
     :quench => "QUENCH a"
     :auto(is_on) => if is_on { "AUTO a ON" } else { "AUTO a OFF" }

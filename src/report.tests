@@ -1,12 +1,8 @@
 import ./protocol
+import ./units { decimal }
 
 test "a recipe that's shown can be given to NEW" (recipe: Recipe) {
   expect protocol.parse("NEW a {recipe_line(recipe)}") == :new("a", recipe)
-}
-
-// Shows a number of thousandths, without the helper that the replies use.
-fn decimal(amount: Int) -> Text {
-  "{if amount < 0 { "-" } else { "" }}{amount.abs() / 1_000}.{(amount.abs() % 1_000).zero_pad(3)}"
 }
 
 fn expect_true_report(batch: Batch) {
