@@ -202,21 +202,19 @@ pub fn Batch.stock(self) -> Int {
   @recipe.charge - @controller.fed
 }
 
-pub fn Batch.pace(self) -> Pace {
-  :open(rate) = @feed else return :stopped
-  @controller.pace(@recipe, rate, @is_auto)
-}
+// What the feed would do in the next second, if it were open at `rate`.
+pub fn Batch.pace_at(self, rate: PositiveMass) -> Pace { @controller.pace(@recipe, rate, @is_auto) }
 
 // Whether the feed is open, but its next dose doesn't fit below the limit, and isn't cut to fit.
 pub fn Batch.is_waiting(self) -> Bool {
-  claim result == (@feed is :open(rate) and @controller.pace(@recipe, rate, @is_auto) is :stopped)
+  claim result == (@feed is :open(rate) and @controller.pace(@recipe, rate, @is_auto) is :waiting)
 
   // With AUTO on, it never waits with room to spare, whatever its rate.
   claim if result and @is_auto {
     10 * (@recipe.limit - @forecast()) < @recipe.margin or @controller.would_pass_limit(@recipe, 1)
   }
 
-  @feed is :open(_) and @pace() is :stopped
+  @feed is :open(rate) and @pace_at(rate) is :waiting
 }
 
 // The mg that will be fed in the next second.
@@ -231,9 +229,10 @@ pub fn Batch.next_dose(self) -> Mass {
 
   claim result <= @stock() and (result == 0 or not @controller.would_pass_limit(@recipe, result))
 
-  match @pace() {
+  :open(rate) = @feed else return 0
+  match @pace_at(rate) {
     :full(dose) | :slowed(dose) => dose
-    :stopped => 0
+    :waiting => 0
   }
 }
 
@@ -263,7 +262,7 @@ pub fn Batch.open_feed(edit self, rate: PositiveMass) {
       :complete => @controller.fed == @recipe.charge
       :stirrer => @stirrer == 0
       :cooling => @jacket is none
-      :limit => is_ready and @controller.pace(@recipe, rate, @is_auto) is :stopped
+      :limit => is_ready and @controller.pace(@recipe, rate, @is_auto) is :waiting
       else => false
     }
   }
@@ -275,7 +274,7 @@ pub fn Batch.open_feed(edit self, rate: PositiveMass) {
     if @stock() == 0 { fail Refusal.complete }
     if @stirrer == 0 { fail Refusal.stirrer }
     if @jacket is none { fail Refusal.cooling }
-    if @controller.pace(@recipe, rate, @is_auto) is :stopped { fail Refusal.limit }
+    if @pace_at(rate) is :waiting { fail Refusal.limit }
   }
 
   @feed = :open(rate)
@@ -291,13 +290,17 @@ pub fn Batch.close_feed(edit self) {
 fn Batch.close_blocked_feed(edit self) {
   claim @feed == match old @feed {
     :open(_) if @controller.fed == @recipe.charge => :closed(:complete, @time)
-    :open(rate) if not @is_auto and @controller.pace(@recipe, rate, false) is :stopped =>
+    :open(rate) if not @is_auto and not @controller.dose_fits(@recipe, rate) =>
       :closed(:limit, @time)
     else => old @feed
   }
 
   if @stock() == 0 { @feed.shut(:complete, @time) }
-  if not @is_auto and @is_waiting() { @feed.shut(:limit, @time) }
+  if not @is_auto { @close_feed_at_limit() }
+}
+
+fn Batch.close_feed_at_limit(edit self) {
+  if @feed is :open(rate) and not @controller.dose_fits(@recipe, rate) { @feed.shut(:limit, @time) }
 }
 
 // Whether `after` is `before` with just `amount` more on top, and nothing mixed, reacted or cooled.
@@ -305,9 +308,8 @@ fn Batch.close_blocked_feed(edit self) {
 pub spec fn is_portion_added(before: Batch, after: Batch, amount: Int) -> Bool {
   feed: Feed = match before.feed {
     :open(_) if after.controller.fed == after.recipe.charge => :closed(:complete, before.time)
-    :open(rate)
-      if not before.is_auto and after.controller.pace(after.recipe, rate, false) is :stopped =>
-        :closed(:limit, before.time)
+    :open(rate) if not before.is_auto and not after.controller.dose_fits(after.recipe, rate) =>
+      :closed(:limit, before.time)
     else => before.feed
   }
 
@@ -388,7 +390,7 @@ pub fn Batch.lose_cooling(edit self) {
 
 // Whether the feed is open only because AUTO lets it wait or cuts its dose.
 pub spec fn Batch.needs_auto(self) -> Bool {
-  @feed is :open(rate) and @controller.pace(@recipe, rate, false) is :stopped
+  @feed is :open(rate) and not @controller.dose_fits(@recipe, rate)
 }
 
 pub fn Batch.set_auto(edit self, is_on: Bool) {
@@ -397,7 +399,7 @@ pub fn Batch.set_auto(edit self, is_on: Bool) {
     == if not is_on and (old self).needs_auto() { :closed(:limit, @time) } else { old @feed }
 
   @is_auto = is_on
-  if not is_on and @is_waiting() { @feed.shut(:limit, @time) }
+  if not is_on { @close_feed_at_limit() }
 }
 
 // This ends the batch, though it can still be stirred and cooled. A second quench does nothing.
@@ -549,7 +551,7 @@ fn Batch.tick(edit self) {
       @feed == :closed(:quench, @time) and @controller.quenched_at == @time
     } else if @controller.fed == @recipe.charge {
       @feed == :closed(:complete, @time)
-    } else if not @is_auto and @controller.pace(@recipe, rate, false) is :stopped {
+    } else if not @is_auto and not @controller.dose_fits(@recipe, rate) {
       @feed == :closed(:limit, @time)
     } else {
       @feed == :open(rate)
@@ -563,10 +565,15 @@ fn Batch.tick(edit self) {
   claim @summary.waited == old @summary.waited + if (old self).is_waiting() { 1 } else { 0 }
   claim @summary.held_back == old @summary.held_back + if is_held { 1 } else { 0 }
 
-  dose = @next_dose()
-  if dose == 0 and @is_waiting() { @summary.waited += 1 }
-  @vessel.pour(dose)
-  @controller.record_feed(dose)
+  if @feed is :open(rate) {
+    match @pace_at(rate) {
+      :full(dose) | :slowed(dose) => {
+        @vessel.pour(dose)
+        @controller.record_feed(dose)
+      }
+      :waiting => @summary.waited += 1
+    }
+  }
 
   @vessel.stir(@recipe, @stirrer)
   prove @vessel.mixed == stirred and @vessel.temperature(@recipe) == (old self).temperature()

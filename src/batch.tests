@@ -5,6 +5,12 @@ fn feeding(recipe: Recipe, rate: PositiveMass) -> Batch {
   batch
 }
 
+// This is none while the feed is closed.
+fn Batch.pace(self) -> Pace? {
+  :open(rate) = @feed else return none
+  @pace_at(rate)
+}
+
 const cold: Recipe = Recipe { ..recipe.standard, start: 0 }
 
 test "a warm batch takes its whole charge, to the milligram, and all of it reacts" {

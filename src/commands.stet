@@ -76,7 +76,7 @@ pub spec fn must_refuse(batch: Batch, command: Command) -> Bool {
       or batch.controller.fed == batch.recipe.charge
       or batch.stirrer == 0
       or batch.jacket is none
-      or batch.controller.pace(batch.recipe, rate, batch.is_auto) is :stopped
+      or batch.controller.pace(batch.recipe, rate, batch.is_auto) is :waiting
     :portion(amount, expected_fed) => (expected_fed is some(fed) and fed != batch.controller.fed)
       or batch.controller.quenched_at is not none
       or batch.controller.fed + amount > batch.recipe.charge

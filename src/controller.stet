@@ -11,8 +11,11 @@ const slowest_divisor = 10
 // A dose is cut to fit only while the margin divided by this is left below the limit.
 const spare_divisor = 10
 
-// What the feed may do in the next second, and how many mg it adds.
-pub type Pace = full(Mass) | slowed(Mass) | stopped
+// What an open feed does in the next second.
+pub type Pace =
+  | full(dose: Mass)
+  | slowed(dose: Mass)  // The forecast is within the margin, or the dose is cut to fit.
+  | waiting             // The dose doesn't fit and isn't cut, so nothing goes in.
 
 pub type Controller {
   pub readonly fed: Mass = 0,
@@ -94,11 +97,9 @@ pub fn Controller.forecast(self, recipe: Recipe) -> Int {
 
 // Whether the forecast would be within the limit with `dose` more in the vessel.
 pub fn Controller.has_room_for(self, recipe: Recipe, dose: Mass) -> Bool {
-  proved require @fed + dose <= recipe.charge
   claim result == not @would_pass_limit(recipe, dose)
 
-  after_dose = Controller { ..self, fed: @fed + dose }
-  after_dose.forecast(recipe) <= recipe.limit
+  dose * recipe.heat <= @heat_room(recipe)
 }
 
 // A quenched batch has no heat left to release, so its forecast is its temperature.
@@ -144,21 +145,39 @@ fn slowed_rate(rate: PositiveMass, room: Int, margin: Degrees) -> PositiveMass {
   max((rate * room.clamp(0, margin)).ceil_div(margin), rate.ceil_div(slowest_divisor))
 }
 
-// With `may_cut`, a dose that doesn't fit is cut to what does, if there's room to spare.
-pub fn Controller.pace(self, recipe: Recipe, rate: PositiveMass, may_cut: Bool) -> Pace {
+// The mg that a second at `rate` calls for, whether or not there's room for them.
+fn Controller.dose_at(self, recipe: Recipe, rate: PositiveMass) -> Mass {
+  proved require @fed <= recipe.charge
+  spec slowed = slowed_rate(rate, recipe.limit - @forecast(recipe), recipe.margin)
+  claim result == min(slowed, recipe.charge - @fed)
+
+  room = recipe.limit - @forecast(recipe)
+  min(slowed_rate(rate, room, recipe.margin), recipe.charge - @fed)
+}
+
+// Whether the next dose at `rate` fits below the limit without being cut. If it doesn't, the feed
+// can be open only with AUTO on.
+pub fn Controller.dose_fits(self, recipe: Recipe, rate: PositiveMass) -> Bool {
+  proved require @fed <= recipe.charge
+  claim result == not @would_pass_limit(recipe, @dose_at(recipe, rate))
+
+  @has_room_for(recipe, @dose_at(recipe, rate))
+}
+
+// With AUTO on, a dose that doesn't fit is cut to what does, if there's room to spare.
+pub fn Controller.pace(self, recipe: Recipe, rate: PositiveMass, is_auto: Bool) -> Pace {
   proved require @fed <= recipe.charge
 
   spec wanted = min(rate, recipe.charge - @fed)
   claim match result {
     :full(dose) => dose == wanted and not @would_pass_limit(recipe, dose)
     :slowed(dose) => min(wanted, 1) <= dose <= wanted and not @would_pass_limit(recipe, dose)
-    :stopped => @would_pass_limit(recipe, wanted)
+    :waiting => @would_pass_limit(recipe, wanted)
   }
 
-  // It gives just the slowed rate if that fits. If not, it stops, or gives the most that fits.
-  spec allowed =
-    min(slowed_rate(rate, recipe.limit - @forecast(recipe), recipe.margin), recipe.charge - @fed)
-  spec is_cut = may_cut
+  // It gives just the slowed rate if that fits. If not, it waits, or gives the most that fits.
+  spec allowed = @dose_at(recipe, rate)
+  spec is_cut = is_auto
     and @would_pass_limit(recipe, allowed)
     and 10 * (recipe.limit - @forecast(recipe)) >= recipe.margin
     and not @would_pass_limit(recipe, 1)
@@ -168,20 +187,20 @@ pub fn Controller.pace(self, recipe: Recipe, rate: PositiveMass, may_cut: Bool) 
     } else {
       dose == allowed
     }
-    :stopped => @would_pass_limit(recipe, allowed) and not is_cut
+    :waiting => @would_pass_limit(recipe, allowed) and not is_cut
   }
 
-  claim if result is not :stopped {
+  claim if result is not :waiting {
     (result is :slowed(_)) == (is_cut or @forecast(recipe) > recipe.limit - recipe.margin)
   }
 
   room = recipe.limit - @forecast(recipe)
-  dose = min(slowed_rate(rate, room, recipe.margin), recipe.charge - @fed)
+  dose = @dose_at(recipe, rate)
   if @has_room_for(recipe, dose) {
     return if room < recipe.margin { :slowed(dose) } else { :full(dose) }
   }
 
-  if not may_cut or room * spare_divisor < recipe.margin { return :stopped }
+  if not is_auto or room * spare_divisor < recipe.margin { return :waiting }
   most = @heat_room(recipe) / recipe.heat
-  if most > 0 { :slowed(most) } else { :stopped }
+  if most > 0 { :slowed(most) } else { :waiting }
 }

@@ -11,8 +11,8 @@ test "a vessel that has had no feed has nothing unreacted, however the thermomet
 }
 
 // Each kg of the standard ingredient adds 5 degrees to a forecast that starts at 60.
-fn pace_after(fed: Mass, rate: PositiveMass, may_cut: Bool = false) -> Pace {
-  Controller { fed }.pace(recipe.standard, rate, may_cut)
+fn pace_after(fed: Mass, rate: PositiveMass, is_auto: Bool = false) -> Pace {
+  Controller { fed }.pace(recipe.standard, rate, is_auto)
 }
 
 expect pace_after(6_000_000, 10_000) == :full(10_000)
@@ -21,33 +21,33 @@ expect pace_after(7_900_000, 10_000) == :slowed(1_000)
 
 // The forecast may reach the limit, but not one milligram more.
 expect pace_after(7_999_000, 10_000) == :slowed(1_000)
-expect pace_after(7_999_001, 10_000) == :stopped
+expect pace_after(7_999_001, 10_000) == :waiting
 expect pace_after(0, 8_000_000) == :full(8_000_000)
-expect pace_after(0, 8_000_001) == :stopped
+expect pace_after(0, 8_000_001) == :waiting
 
 // A dose that doesn't fit may be cut, with a tenth of the margin left. One that fits is never cut.
-expect pace_after(0, 8_000_000, may_cut: true) == :full(8_000_000)
-expect pace_after(0, 8_000_001, may_cut: true) == :slowed(8_000_000)
-expect pace_after(7_800_000, 9_000_000, may_cut: true) == :slowed(200_000)
-expect pace_after(7_800_001, 9_000_000, may_cut: true) == :stopped
-expect pace_after(7_999_000, 10_000, may_cut: true) == :slowed(1_000)
+expect pace_after(0, 8_000_000, is_auto: true) == :full(8_000_000)
+expect pace_after(0, 8_000_001, is_auto: true) == :slowed(8_000_000)
+expect pace_after(7_800_000, 9_000_000, is_auto: true) == :slowed(200_000)
+expect pace_after(7_800_001, 9_000_000, is_auto: true) == :waiting
+expect pace_after(7_999_000, 10_000, is_auto: true) == :slowed(1_000)
 
-test "a dose is cut to whole milligrams, and the feed stops if none fits" {
+test "a dose is cut to whole milligrams, and the feed waits if none fits" {
   // Each milligram brings 20 degrees.
-  (start, pace) = each((60_000, Pace.slowed(2)), (60_001, Pace.slowed(1)), (80_001, Pace.stopped))
+  (start, pace) = each((60_000, Pace.slowed(2)), (60_001, Pace.slowed(1)), (80_001, Pace.waiting))
   fierce = Recipe { ..recipe.standard, heat: 20_000, capacity: 1, cooling: 1, start }
-  expect Controller {}.pace(fierce, 10, true) == pace
+  expect Controller {}.pace(fierce, 10, is_auto: true) == pace
 }
 
 test "a tenth of the margin isn't rounded down" {
-  (start, pace) = each((99_899, Pace.slowed(20_200)), (99_900, Pace.stopped))
+  (start, pace) = each((99_899, Pace.slowed(20_200)), (99_900, Pace.waiting))
   nearly_hot = Recipe { ..recipe.standard, start, margin: 1_009 }
-  expect Controller {}.pace(nearly_hot, 9_000_000, true) == pace
+  expect Controller {}.pace(nearly_hot, 9_000_000, is_auto: true) == pace
 }
 
 test "the feed slows to no less than a tenth, even if the margin doesn't divide by ten" {
   nearly_hot = Recipe { ..recipe.standard, start: 99_950, margin: 1_009 }
-  expect Controller {}.pace(nearly_hot, 10_000, false) == :slowed(1_000)
+  expect Controller {}.pace(nearly_hot, 10_000, is_auto: false) == :slowed(1_000)
 }
 
 test "warming is held back to the millijoule, and cooling never is" {

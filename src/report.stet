@@ -26,10 +26,10 @@ pub fn status_line(batch: Batch) -> Text {
 
 fn feed_words(batch: Batch) -> Text {
   match batch.feed {
-    :open(_) if batch.is_waiting() => "feed=waiting"
-    :open(_) => {
-      valve = if batch.pace() is :slowed(_) { "slowed" } else { "open" }
-      "feed={valve} rate={thousandths(batch.next_dose())}"
+    :open(rate) => match batch.pace_at(rate) {
+      :full(dose) => "feed=open rate={thousandths(dose)}"
+      :slowed(dose) => "feed=slowed rate={thousandths(dose)}"
+      :waiting => "feed=waiting"
     }
     :closed(cause, at) => "feed=closed cause={cause.name} since={at}"
   }

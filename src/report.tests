@@ -8,11 +8,17 @@ test "a recipe that's shown can be given to NEW" (recipe: Recipe) {
 fn expect_true_report(batch: Batch) {
   vessel = batch.vessel
   controller = batch.controller
-  feed = match (batch.feed, batch.pace()) {
-    (:closed(cause, at), _) => "closed cause={cause.name} since={at}"
-    (_, :full(dose)) => "open rate={decimal(dose)}"
-    (_, :slowed(dose)) => "slowed rate={decimal(dose)}"
-    (_, :stopped) => if batch.is_auto { "waiting" } else { panic("an open feed has a dose") }
+
+  // The claims speak of `is_waiting` and `next_dose`, which the reply doesn't use.
+  feed = match batch.feed {
+    :closed(cause, at) => "closed cause={cause.name} since={at}"
+    :open(_) if batch.is_waiting() => if batch.is_auto {
+      "waiting"
+    } else {
+      panic("an open feed has a dose")
+    }
+    :open(rate) if batch.pace_at(rate) is :slowed(_) => "slowed rate={decimal(batch.next_dose())}"
+    :open(_) => "open rate={decimal(batch.next_dose())}"
   }
 
   expect status_line(batch)
