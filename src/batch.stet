@@ -3,6 +3,7 @@ part batch_v1
 
 import server/store
 import ./controller { Controller, Pace }
+import ./feed { Feed }
 import ./recipe { PositiveMass, Recipe }
 import ./refusal { Refusal }
 import ./summary { Peak, Summary }
@@ -11,29 +12,6 @@ import ./vessel { Vessel, heat_removed, reaction }
 
 // The fastest that the stirrer may be turned up to over a layer.
 const gentle_speed = 30
-
-// Why the feed was closed.
-pub type Cause =
-  | command   // It was told to close, or has never been opened.
-  | complete  // The whole charge is in.
-  | limit     // With any more, a cooling failure would have passed the limit.
-  | stirrer   // The stirrer stopped.
-  | cooling   // The cooling failed.
-  | quench    // The batch was quenched.
-
-// A feed that has closed stays closed until it's commanded to open. The rate is in mg each second.
-// One that's waiting for room below the limit is still open (see `Batch.is_waiting`).
-pub type Feed = open(rate: PositiveMass) | closed(cause: Cause, at: Size)
-
-// A feed that's already closed keeps its first cause.
-fn Feed.shut(edit self, cause: Cause, time: Size) {
-  if self is :open(_) { self = :closed(cause, time) }
-}
-
-// Whether this is `earlier` after it was closed for `cause` at `time`, if it was still open.
-pub spec fn Feed.is_shut_from(self, earlier: Feed, cause: Cause, time: Size) -> Bool {
-  if earlier is :open(_) { self == :closed(cause, time) } else { self == earlier }
-}
 
 pub type Batch {
   pub readonly recipe: Recipe,
@@ -286,34 +264,11 @@ pub fn Batch.close_feed(edit self) {
   @feed.shut(:command, @time)
 }
 
-// Closes a feed that has nothing left to add, or that has no room and isn't allowed to wait.
-fn Batch.close_blocked_feed(edit self) {
-  claim @feed == match old @feed {
-    :open(_) if @controller.fed == @recipe.charge => :closed(:complete, @time)
-    :open(rate) if not @is_auto and not @controller.dose_fits(@recipe, rate) =>
-      :closed(:limit, @time)
-    else => old @feed
-  }
-
-  if @stock() == 0 { @feed.shut(:complete, @time) }
-  if not @is_auto { @close_feed_at_limit() }
-}
-
-fn Batch.close_feed_at_limit(edit self) {
-  if @feed is :open(rate) and not @controller.dose_fits(@recipe, rate) { @feed.shut(:limit, @time) }
-}
-
 // Whether `after` is `before` with just `amount` more on top, and nothing mixed, reacted or cooled.
 // An open feed keeps its rate, unless its usual rules close it.
 pub spec fn is_portion_added(before: Batch, after: Batch, amount: Int) -> Bool {
-  feed: Feed = match before.feed {
-    :open(_) if after.controller.fed == after.recipe.charge => :closed(:complete, before.time)
-    :open(rate) if not before.is_auto and not after.controller.dose_fits(after.recipe, rate) =>
-      :closed(:limit, before.time)
-    else => before.feed
-  }
-
-  after.feed == feed
+  after.feed
+      == before.feed.unless_blocked(after.recipe, after.controller, before.is_auto, before.time)
     and after.time == before.time
     and after.controller.fed == before.controller.fed + amount
     and after.controller.possible_layer == before.controller.possible_layer + amount
@@ -358,7 +313,7 @@ pub fn Batch.add_portion(edit self, amount: PositiveMass, expected_fed: Mass? = 
   @vessel.pour(amount)
   @controller.record_feed(amount)
   @summary.record(@time, @controller.readings(@recipe, @vessel.temperature(@recipe)))
-  @close_blocked_feed()
+  @feed.close_if_blocked(@recipe, @controller, @is_auto, @time)
 }
 
 pub fn Batch.set_stirrer(edit self, speed: Speed) {
@@ -399,7 +354,7 @@ pub fn Batch.set_auto(edit self, is_on: Bool) {
     == if not is_on and (old self).needs_auto() { :closed(:limit, @time) } else { old @feed }
 
   @is_auto = is_on
-  if not is_on { @close_feed_at_limit() }
+  if not is_on { @feed.close_if_no_room(@recipe, @controller, @time) }
 }
 
 // This ends the batch, though it can still be stirred and cooled. A second quench does nothing.
@@ -546,16 +501,10 @@ fn Batch.tick(edit self) {
 
   // An open feed closes just when it can't go on, and for the true cause. With AUTO on, the
   // limit isn't one.
-  claim if old @feed is :open(rate) {
-    if @controller.quenched_at is not none {
-      @feed == :closed(:quench, @time) and @controller.quenched_at == @time
-    } else if @controller.fed == @recipe.charge {
-      @feed == :closed(:complete, @time)
-    } else if not @is_auto and not @controller.dose_fits(@recipe, rate) {
-      @feed == :closed(:limit, @time)
-    } else {
-      @feed == :open(rate)
-    }
+  claim if old @feed is :open(_) and @controller.quenched_at is not none {
+    @feed == :closed(:quench, @time) and @controller.quenched_at == @time
+  } else {
+    @feed == (old @feed).unless_blocked(@recipe, @controller, @is_auto, @time)
   }
 
   // The summary takes in what a status shows once the second is over, and counts its delays.
@@ -604,5 +553,5 @@ fn Batch.tick(edit self) {
   }
 
   @summary.record(@time, @controller.readings(@recipe, @vessel.temperature(@recipe)))
-  @close_blocked_feed()
+  @feed.close_if_blocked(@recipe, @controller, @is_auto, @time)
 }

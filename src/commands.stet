@@ -1,5 +1,6 @@
 // What a client can tell a vessel to do.
-import ./batch { Batch, Cause, is_portion_added, is_run }
+import ./batch { Batch, is_portion_added, is_run }
+import ./feed { Cause }
 import ./recipe { PositiveMass }
 import ./refusal { Refusal }
 import ./units { Mass, Speed, Temperature }
