@@ -14,11 +14,11 @@ fn Batch.tick(edit self) {
 
   // The feed lands, then it's stirred, then what's mixed reacts, and then the jacket acts.
   spec stirred = (old @vessel).mixed_after_stirring(old @recipe, old @stirrer, added)
-  spec reacted =
+  spec due =
     reaction(old @recipe, stirred, old @vessel.progress, (old self).temperature(), old @stirrer)
-  spec reacting = reacted.0
+  spec reacting = due.amount
   spec warmed = old @vessel.heat + reacting * (old @recipe).heat
-  claim @vessel.reacted == old @vessel.reacted + reacting and @vessel.progress == reacted.1
+  claim @vessel.reacted == old @vessel.reacted + reacting and @vessel.progress == due.progress
   claim if @controller.quenched_at is none { @vessel.mixed == stirred - reacting }
 
   // The jacket has its whole effect, unless AUTO is on and that would pass the limit. Then it

@@ -100,12 +100,12 @@ pub fn Vessel.stir(edit self, recipe: Recipe, speed: Speed) {
 
 pub fn Vessel.react(edit self, recipe: Recipe, speed: Speed) {
   proved require @total() <= max_mass and @has_temperature(recipe)
-  spec step = reaction(recipe, old @mixed, old @progress, (old self).temperature(recipe), speed)
-  claim @mixed == old @mixed - step.0 and @reacted == old @reacted + step.0 and @progress == step.1
-  claim @heat == old @heat + step.0 * recipe.heat
+  spec due = reaction(recipe, old @mixed, old @progress, (old self).temperature(recipe), speed)
+  claim @mixed == old @mixed - due.amount and @reacted == old @reacted + due.amount
+  claim @progress == due.progress and @heat == old @heat + due.amount * recipe.heat
   claim @layer == old @layer and @quenched == old @quenched
 
-  (amount, progress) = reaction(recipe, @mixed, @progress, @temperature(recipe), speed)
+  Reaction { amount, progress } = reaction(recipe, @mixed, @progress, @temperature(recipe), speed)
   @progress = progress
   @mixed -= amount
   @reacted += amount
@@ -150,22 +150,24 @@ fn effectiveness(unstirred: Speed, speed: Speed) -> Effect {
   100 * unstirred + (100 - unstirred) * speed
 }
 
-// Returns the whole milligrams that react in a second, and the progress that's then left over.
+// The whole milligrams that react in a second, and the progress that's then left over.
+pub data Reaction { amount: Mass, progress: Parts }
+
 pub fn reaction(
   recipe: Recipe,
   mixed: Mass,
   progress: Parts,
   temperature: Temperature,
   speed: Speed,
-) -> (Mass, Parts) {
-  claim result.0 <= mixed
+) -> Reaction {
+  claim result.amount <= mixed
 
   // No part is lost or added, so the rounding to milligrams never adds up.
-  claim result.0 * parts_per_mg + result.1
+  claim result.amount * parts_per_mg + result.progress
     == progress + parts_reacting(recipe, mixed, temperature, speed)
 
   parts = parts_reacting(recipe, mixed, temperature, speed) + progress
-  (Int(parts / parts_per_mg), Int(parts % parts_per_mg))
+  Reaction { amount: Int(parts / parts_per_mg), progress: Int(parts % parts_per_mg) }
 }
 
 // The parts of a milligram that react in a second, by the first-order law. Rounding up lets the
