@@ -1,6 +1,6 @@
 // A vessel, its controller and their settings. Only this module can change a batch. This file has
 // the rules that hold of every batch and every change to one, and the other files have its methods.
-part batch_readings, batch_commands, batch_run, batch_second, batch_v1
+part batch_readings, batch_commands, batch_run, batch_second, batch_steps, batch_v1
 
 import server/store
 import ./controller { Controller, Pace }
@@ -9,7 +9,7 @@ import ./recipe { PositiveMass, Recipe }
 import ./refusal { Refusal }
 import ./summary { Peak, Summary }
 import ./units { Mass, Speed, Temperature, max_mass, min_temperature }
-import ./vessel { Vessel, heat_removed, reaction }
+import ./vessel { Reaction, Vessel, heat_removed, reaction }
 
 pub type Batch {
   pub readonly recipe: Recipe,

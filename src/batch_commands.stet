@@ -98,10 +98,8 @@ pub fn Batch.add_portion(edit self, amount: PositiveMass, expected_fed: Mass? = 
   if amount > @stock() { fail Refusal.stock }
   if not @controller.has_room_for(@recipe, amount) { fail Refusal.limit }
 
-  @vessel.pour(amount)
-  @controller.record_feed(amount)
-  @summary.record(@time, @controller.readings(@recipe, @vessel.temperature(@recipe)))
-  @feed.close_if_blocked(@recipe, @controller, @is_auto, @time)
+  pour(edit @vessel, edit @controller, amount)
+  review(edit @summary, edit @feed, @recipe, @vessel, @controller, @is_auto, @time)
 }
 
 pub fn Batch.set_stirrer(edit self, speed: Speed) {
@@ -156,15 +154,4 @@ pub fn Batch.quench(edit self) {
   if not @controller.is_quenched() {
     carry_out_quench(edit @feed, edit @vessel, edit @controller, @time)
   }
-}
-
-// This takes a batch's fields, since `tick` calls it on one that doesn't meet its claims yet.
-fn carry_out_quench(edit feed: Feed, edit vessel: Vessel, edit controller: Controller, time: Size) {
-  proved require vessel.total() <= max_mass
-  claim feed.is_shut_from(old feed, :quench, time) and controller.quenched_at == time
-  claim vessel.quenched == old vessel.quenched + old vessel.layer + old vessel.mixed
-
-  feed.shut(:quench, time)
-  vessel.quench()
-  controller.record_quench(time)
 }
