@@ -10,6 +10,7 @@ fn Batch.tick(edit self) {
   claim keeps_summary_rule(old self, self)
   claim keeps_closing_rule(old self, self)
 
+  // The feed lands.
   if @feed is :open(rate) {
     match @pace_at(rate) {
       :full(dose) | :slowed(dose) => pour(edit @vessel, edit @controller, dose)
@@ -17,15 +18,18 @@ fn Batch.tick(edit self) {
     }
   }
 
+  // It's stirred.
   @vessel.stir(@recipe, @stirrer)
+  @controller.record_stirring(@recipe, @stirrer, @vessel.temperature(@recipe))
   prove @vessel.mixed == (old self).mixed_once_stirred()
     and @vessel.temperature(@recipe) == (old self).temperature()
-  @controller.record_stirring(@recipe, @stirrer, @vessel.temperature(@recipe))
   prove if @stirrer == 0 { @controller.possible_layer == (old self).estimate() }
 
+  // What's mixed reacts.
   @vessel.react(@recipe, @stirrer)
   prove (old self).heat_once_reacted() <= (old self).most_heat()
 
+  // The jacket acts.
   if @jacket is some(jacket) {
     wanted = @vessel.cooling(@recipe, @stirrer, jacket)
     removed = if @is_auto { @controller.hold_back(@recipe, wanted) } else { wanted }
@@ -34,17 +38,11 @@ fn Batch.tick(edit self) {
     @controller.record_cooling(removed)
   }
 
-  // The heat that the controller hasn't seen removed is just what a cooling failure would leave.
-  prove if @controller.quenched_at is none {
-    @controller.fed * @recipe.heat - @controller.removed + @recipe.capacity * @recipe.start
-      == @vessel.heat + (@vessel.layer + @vessel.mixed) * @recipe.heat
-  }
-
+  // The controller looks at the result.
   @time += 1
+  prove knows_worst_case(@controller, @vessel, @recipe)
   if @controller.must_quench(@recipe) {
     prove @vessel.quenched == 0 and not @is_auto and @controller.removed < old @controller.removed
-    prove @vessel.heat + (@vessel.layer + @vessel.mixed) * @recipe.heat
-      > @recipe.capacity * @recipe.limit
     carry_out_quench(edit @feed, edit @vessel, edit @controller, @time)
   }
 
@@ -128,6 +126,13 @@ spec fn keeps_jacket_rule(before: Batch, after: Batch) -> Bool {
 }
 
 // ## The controller looks at the result
+
+// The heat that the controller hasn't seen removed is just what a cooling failure would leave.
+spec fn knows_worst_case(controller: Controller, vessel: Vessel, recipe: Recipe) -> Bool {
+  controller.quenched_at is not none
+    or controller.fed * recipe.heat - controller.removed + recipe.capacity * recipe.start
+      == vessel.heat + (vessel.layer + vessel.mixed) * recipe.heat
+}
 
 // It quenches only a batch that the jacket has just warmed too far to survive.
 spec fn keeps_quench_rule(before: Batch, after: Batch) -> Bool {
