@@ -31,8 +31,8 @@ None.
 These are the ones that neither SPEC.md nor README.md gives.
 
 ### Commands
-- A waiting feed goes on in the first second whose dose fits or is cut. Until then it counts as open, so
-  whatever closes an open feed closes it, with that cause, and it doesn't end a run with `UNTIL`.
+- A waiting feed counts as open, so whatever closes an open feed closes it, with that cause, and it doesn't
+  end a run with `UNTIL`.
 - `FEED` counts a dose that's cut as fitting. A rate at which the feed would wait is `ERR limit`, unless the
   feed is open or waiting at that rate or a higher one.
 - A portion counts at once in the forecast and the possible layer, and may take the forecast right up to the
@@ -42,8 +42,8 @@ These are the ones that neither SPEC.md nor README.md gives.
   warms the batch.
 - With `AUTO` on, the second's feed has the room first, and the jacket gets what's left, to the millijoule.
 - A run that would be refused without `UNTIL` is refused with it, even if it's already met.
-- A summary keeps the readings from just before a `QUENCH`, but not a forecast that the controller quenched
-  within its second.
+- A summary keeps the readings from just before a `QUENCH`. Of a second in which the controller quenched the
+  batch, it has only the readings from after that.
 
 ### The model
 - The instruments are exact, apart from rounding, and the controller knows the recipe's true heats. It
@@ -65,7 +65,7 @@ These are the ones that neither SPEC.md nor README.md gives.
 
 ### Connections
 - Request words may be in either case, but names and recipe keys are lower-case. Blank lines are skipped.
-- A line may have 1,024 bytes and take 30 s to arrive, and a connection that's silent for 30 minutes is closed.
+- A line may take 30 s to arrive, and a connection that's silent for 30 minutes is closed.
 - An unfinished line gets `ERR cut` when it has taken too long or the server is shutting down, just as when
   the client closes its sending side. One that's already too long gets `ERR long`.
 - The server holds 10,000 vessels.

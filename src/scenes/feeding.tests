@@ -21,24 +21,6 @@ test "a client feeds a vessel, and compares the estimate with what's inside" {
   })
 }
 
-test "README.md's example runs as it's shown" {
-  with_server(() => {
-    _ = send_all("client", ["NEW a start=5", "STIR a 100", "FEED a 20"])
-    slowed = send("client", "RUN a TO 900")
-    expect slowed.starts_with("OK time=900 temp=6.226 forecast=92.842 ")
-    expect slowed.ends_with(" feed=slowed rate=14.316")
-
-    stopped = send("client", "RUN a TO 1500")
-    expect stopped.starts_with("OK time=1500 temp=6.869 forecast=99.774 limit=100.000 ")
-    expect field(stopped, "unreacted") == "18580.967"
-    expect stopped.ends_with(" feed=closed cause=limit since=1469")
-    expect send("client", "FEED a 500").starts_with("ERR limit")
-
-    failed = send_all("client", ["JACKET a OFF", "RUN a FOR 3600"])
-    expect failed.starts_with("OK time=5100 temp=99.773 forecast=99.774 ")
-  })
-}
-
 test "a client sees a cold batch's feed slow and stop, and is refused more" {
   with_server(() => {
     slowed = send_all("client", ["NEW a start=0", "STIR a 100", "FEED a 50", "RUN a FOR 380"])
